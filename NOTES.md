@@ -1,0 +1,19 @@
+# Notes
+
+## Open questions
+- **Where is a thing before its first sample and after its last?** SPEC.md doesn't say. By default
+  it's absent, and can't be hit, so a delay that starts after another track has ended counts as
+  clear. A robot stays where it is, so each end of a track can be marked `:parked` instead. Should
+  that be the default?
+- **Is touching an encounter?** Here it is: a distance of exactly the two radii added together is
+  too close. Otherwise two points with no radius could never meet.
+
+## Rules that must always hold
+1. If two things come too close, even for an instant between samples, I'm told.
+2. If they never come too close, there's no false alarm.
+3. An unbroken encounter is reported once, however many samples it spans.
+4. Swapping the two tracks gives the same answer.
+5. Time inside a gap longer than my limit is reported as unknown. It's never guessed at, and never
+   counts as clear.
+6. A suggested delay is known to be clear throughout, and no earlier candidate is.
+7. The two are never known to be closer than their closest approach.

@@ -1,0 +1,2 @@
+# nearmiss
+Finds when things that move along timed paths come too close.

@@ -1,0 +1,91 @@
+// A track is a list of timed positions, joined by straight, steady motion.
+
+// A distance in the caller's own unit, such as metres or pixels, exact to a millionth.
+pub type Length = Decimal(6)
+
+// With these limits, the distance between any two positions fits in a Length.
+pub type Coordinate = Length where -1_000_000_000_000 <= it <= 1_000_000_000_000
+pub type Radius = Length where 0 <= it <= 1_000_000_000_000
+
+// Where a thing is at one time. Times count from any origin that all the tracks share.
+pub data Sample { time: Duration, x: Coordinate, y: Coordinate, z: Coordinate }
+
+pub fn Sample.new(time: Duration, x: Coordinate, y: Coordinate, z: Coordinate = 0) -> Sample {
+  Sample { time, x, y, z }
+}
+
+// Rounds to the nearest microsecond and millionth. Returns none if a number is NaN or out of range.
+pub fn Sample.from_floats(seconds: F64, x: F64, y: F64, z: F64 = 0.0) -> Sample? {
+  // Seconds have six places too, so the units here are microseconds.
+  micros = (try Length.from_float(seconds, :half_even)).units
+
+  Sample {
+    time: try Duration.checked_from_micros(micros),
+    x: try nearest_coordinate(x),
+    y: try nearest_coordinate(y),
+    z: try nearest_coordinate(z),
+  }
+}
+
+fn nearest_coordinate(value: F64) -> Coordinate? {
+  Coordinate.of(try Length.from_float(value, :half_even))
+}
+
+// Where a thing is before its first sample, or after its last. One that's `absent` can't be hit.
+// One that's `parked` stands at that sample's position, for any length of time.
+pub type Presence = absent | parked
+
+pub type Track {
+  pub readonly samples: List<Sample>,
+  pub readonly radius: Radius,
+  pub readonly max_gap: Duration?,
+  pub readonly before: Presence,
+  pub readonly after: Presence,
+} where samples.size > 0
+
+// An index is the position of the offending sample, counted from 0.
+pub type TrackError = no_samples | out_of_order(Int) | negative_max_gap | time_out_of_range(Int)
+
+pub TrackError is Shown {
+  fn text(self) -> Text {
+    match self {
+      :no_samples => "a track needs at least one sample"
+      :out_of_order(index) => "the sample at index {index} isn't later than the one before it"
+      :negative_max_gap => "max_gap can't be negative"
+      :time_out_of_range(index) => "the delayed time at index {index} doesn't fit in a Duration"
+    }
+  }
+}
+
+// Makes a track from samples whose times strictly increase. Between two samples that are more than
+// `max_gap` apart, the position is unknown. Pass none to trust the motion between all of them.
+pub fn Track.new(
+  take samples: List<Sample>,
+  radius: Radius,
+  max_gap: Duration?,
+  before: Presence = :absent,
+  after: Presence = :absent,
+) -> Track fails TrackError {
+  if samples.is_empty() { fail :no_samples }
+  if max_gap is some(limit) and limit < 0s { fail :negative_max_gap }
+
+  // Sorting would hide a mistake, and two samples with one time would be a jump with no path.
+  for index in 1..samples.size {
+    if samples[index].time <= samples[index - 1].time { fail :out_of_order(index) }
+  }
+
+  Track { samples, radius, max_gap, before, after }
+}
+
+// Returns the same motion, started later. A negative delay starts it earlier.
+pub fn Track.delayed(self, delay: Duration) -> Track fails TrackError {
+  var samples = List<Sample>()
+  for index, sample in @samples {
+    // Adding the Durations themselves would clamp, and change the motion.
+    time = Duration.checked_from_micros(sample.time.micros() + delay.micros())
+      else fail :time_out_of_range(index)
+    samples.push(Sample { ..sample, time })
+  }
+
+  Track { ..self, samples }
+}

@@ -89,3 +89,18 @@ pub fn Track.delayed(self, delay: Duration) -> Track fails TrackError {
 
   Track { ..self, samples }
 }
+
+// Straight, steady motion between two samples. For a parked thing, the two are the same sample.
+internal data Leg { from: Sample, to: Sample }
+
+// Legs are numbered by how many samples have been reached. So the first is the wait before the
+// first sample, and the last is the wait after the last sample.
+internal fn Track.leg(self, number: Int) -> Leg {
+  require 0 <= number <= @samples.size
+
+  Leg { from: @samples[max(number - 1, 0)], to: @samples[min(number, @samples.size - 1)] }
+}
+
+internal fn Track.is_gap(self, leg: Leg) -> Bool {
+  @max_gap is some(limit) and leg.to.time.micros() - leg.from.time.micros() > limit.micros()
+}

@@ -93,6 +93,9 @@ pub fn Track.delayed(self, delay: Duration) -> Track fails TrackError {
 // Straight, steady motion between two samples. For a parked thing, the two are the same sample.
 internal data Leg { from: Sample, to: Sample }
 
+// In microseconds. A parked thing doesn't move, so 1 serves for its leg, and can be divided by.
+internal fn Leg.duration(self) -> Int { max(@to.time.micros() - @from.time.micros(), 1) }
+
 // Legs are numbered by how many samples have been reached. So the first is the wait before the
 // first sample, and the last is the wait after the last sample.
 internal fn Track.leg(self, number: Int) -> Leg {

@@ -1,0 +1,74 @@
+// The distance between two things that each move along one leg.
+//
+// The offset between them is linear in time, so its square is a quadratic. That's kept in big
+// integers, with no rounding, so a graze is never confused with a near miss.
+
+import big { Integer }
+import ./timeline { Tick }
+import ./tracks { Coordinate, Leg }
+
+// At tick t, the squared distance is (a t² + 2 b t + c) / scale, in a Length's units.
+internal type Separation { a: Integer, b: Integer, c: Integer, scale: Integer }
+
+// A squared distance, as an exact fraction with a positive denominator.
+internal type Squared { numerator: Integer, denominator: Integer }
+
+// Along one axis, the offset at tick t is base + rate t, divided by the durations of both legs.
+data Offset { base: Integer, rate: Integer }
+
+internal fn Separation.new(first: Leg, second: Leg) -> Separation {
+  x = offset(first, first.from.x, first.to.x, second, second.from.x, second.to.x)
+  y = offset(first, first.from.y, first.to.y, second, second.from.y, second.to.y)
+  z = offset(first, first.from.z, first.to.z, second, second.from.z, second.to.z)
+  durations = Integer.from_i128(i128(first.duration()) * second.duration())
+
+  Separation {
+    a: x.rate.mul(x.rate).add(y.rate.mul(y.rate)).add(z.rate.mul(z.rate)),
+    b: x.base.mul(x.rate).add(y.base.mul(y.rate)).add(z.base.mul(z.rate)),
+    c: x.base.mul(x.base).add(y.base.mul(y.base)).add(z.base.mul(z.base)),
+    scale: durations.mul(durations),
+  }
+}
+
+fn offset(
+  first: Leg,
+  first_from: Coordinate,
+  first_to: Coordinate,
+  second: Leg,
+  second_from: Coordinate,
+  second_to: Coordinate,
+) -> Offset {
+  first_move = first_to.units - first_from.units
+  second_move = second_to.units - second_from.units
+  first_base = base(first, first_from.units, first_move).mul_int(second.duration())
+  second_base = base(second, second_from.units, second_move).mul_int(first.duration())
+  rate = i128(first_move) * second.duration() - i128(second_move) * first.duration()
+  Offset { base: first_base.sub(second_base), rate: Integer.from_i128(rate) }
+}
+
+// Returns where the leg's motion would be at tick 0, times the leg's duration.
+fn base(leg: Leg, from: Int, move: Int) -> Integer {
+  Integer.from_i128(i128(from) * leg.duration() - i128(move) * leg.from.time.micros())
+}
+
+fn Separation.at(self, time: Tick) -> Squared {
+  numerator = @a.mul_int(time).add(@b).add(@b).mul_int(time).add(@c)
+  Squared { numerator, denominator: @scale }
+}
+
+// Returns -1 if the two are closing, 1 if they're parting, and 0 if neither.
+fn Separation.trend(self, time: Tick) -> Int { @a.mul_int(time).add(@b).sign() }
+
+// Returns the least squared distance from `start` to `end`, which needn't fall on a tick.
+internal fn Separation.least(self, start: Tick, end: Tick) -> Squared {
+  if @trend(start) >= 0 { return @at(start) }
+  if @trend(end) <= 0 { return @at(end) }
+
+  // The parabola's vertex is in between.
+  Squared { numerator: @a.mul(@c).sub(@b.mul(@b)), denominator: @a.mul(@scale) }
+}
+
+// Returns -1, 0 or 1 as the distance is less than, equal to or more than `distance`.
+internal fn Squared.compare_with(self, distance: Int) -> Int {
+  @numerator.compare(@denominator.mul_int(distance).mul_int(distance))
+}

@@ -72,3 +72,42 @@ internal fn Separation.least(self, start: Tick, end: Tick) -> Squared {
 internal fn Squared.compare_with(self, distance: Int) -> Int {
   @numerator.compare(@denominator.mul_int(distance).mul_int(distance))
 }
+
+// Returns the time within `reach`, widened to whole ticks. The two must come within it somewhere
+// from `start` to `end`. A parabola has one dip, so that time is unbroken.
+internal fn Separation.time_within(self, reach: Int, start: Tick, end: Tick) -> (Tick, Tick) {
+  require start <= end
+
+  entry = if @at(start).compare_with(reach) <= 0 {
+    start
+  } else {
+    first_tick_where(start + 1, end + 1, time => not @is_yet_to_enter(reach, time)) - 1
+  }
+
+  exit = if @at(end).compare_with(reach) <= 0 {
+    end
+  } else {
+    first_tick_where(entry, end, time => @has_left(reach, time))
+  }
+
+  (entry, exit)
+}
+
+fn Separation.is_yet_to_enter(self, reach: Int, time: Tick) -> Bool {
+  @trend(time) <= 0 and @at(time).compare_with(reach) >= 0
+}
+
+fn Separation.has_left(self, reach: Int, time: Tick) -> Bool {
+  @trend(time) >= 0 and @at(time).compare_with(reach) >= 0
+}
+
+// Returns `end` if no tick before it passes. Once one tick passes, all the later ones must.
+fn first_tick_where(start: Int, end: Int, passes: fn(Tick) -> Bool) -> Int {
+  var low = start, high = end
+  while low < high {
+    middle = low + (high - low) / 2
+    if passes(middle) { high = middle } else { low = middle + 1 }
+  }
+
+  low
+}

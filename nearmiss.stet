@@ -2,8 +2,8 @@
 
 pub module
 
-import ./separation { Separation }
-import ./timeline { Stretch, line_up }
+import ./separation { Minimum, Separation }
+import ./timeline { Stretch, Tick, line_up }
 import ./tracks
 
 pub type Length = tracks.Length
@@ -15,39 +15,70 @@ pub type Track = tracks.Track
 pub type TrackError = tracks.TrackError
 pub type Span = timeline.Span
 
+// When two things are closest, and the distance between their centres then. The time is rounded
+// down to a microsecond, and is the earliest if there's a tie. The distance is rounded up to a
+// millionth, so it's at most the two radii added together exactly when the two are too close.
+pub data Approach { time: Duration, distance: Length }
+
 // An unbroken time in which the distance is at most the two radii added together. Its start is
 // rounded down to a microsecond and its end is rounded up, so it covers the whole encounter.
-pub data Encounter { start: Duration, end: Duration }
+pub data Encounter { start: Duration, end: Duration, closest: Approach }
 
 pub data Report {
+  // This only covers the times when both positions are known, and is none if there aren't any.
+  closest: Approach?,
   // These are in order, and no two of them overlap or touch.
   encounters: List<Encounter>,
   // The times, in order, when both things are present and either one is in a gap.
   unknown: List<Span>,
 }
 
+// An encounter that's still being put together, whose closest approach isn't rounded yet.
+data Spell { start: Tick, end: Tick, closest: Minimum }
+
 // Compares two tracks over all the time that they share. Their order makes no difference.
 pub fn compare(first: Track, second: Track) -> Report {
   times = line_up(first, second)
-  var encounters = List<Encounter>()
+  var spells = List<Spell>()
+  var closest: Minimum? = none
   for stretch in times.known {
     apart = Separation(first.leg(stretch.first_leg), second.leg(stretch.second_leg))
-    if apart.least(stretch.start, stretch.end).compare_with(reach(first, second)) <= 0 {
-      (entry, exit) = apart.time_within(reach(first, second), stretch.start, stretch.end)
-      add_or_extend(edit encounters, Encounter { start: entry * 1us, end: exit * 1us })
+    minimum = apart.minimum(stretch.start, stretch.end)
+    if minimum.squared.compare_with(reach(first, second)) <= 0 {
+      (start, end) = apart.time_within(reach(first, second), stretch.start, stretch.end)
+      add_or_extend(edit spells, Spell { start, end, closest: minimum })
     }
+
+    if is_new_closest(minimum, closest) { closest = minimum }
   }
 
-  Report { encounters, unknown: times.unknown }
+  Report {
+    closest: closest.map(approach),
+    encounters: spells.map(encounter),
+    unknown: times.unknown,
+  }
 }
 
 // An encounter that spans samples is found a stretch at a time, and each part touches the last.
-fn add_or_extend(edit encounters: List<Encounter>, part: Encounter) {
-  if edit encounters.last() is some(latest) and latest.end == part.start {
+fn add_or_extend(edit spells: List<Spell>, take part: Spell) {
+  if edit spells.last() is some(latest) and latest.end == part.start {
     latest.end = part.end
+    if part.closest.squared.is_less_than(latest.closest.squared) { latest.closest = part.closest }
   } else {
-    encounters.push(part)
+    spells.push(part)
   }
+}
+
+fn is_new_closest(minimum: Minimum, so_far: Minimum?) -> Bool {
+  if so_far is some(closest) { minimum.squared.is_less_than(closest.squared) } else { true }
+}
+
+fn approach(minimum: Minimum) -> Approach {
+  Approach { time: minimum.time * 1us, distance: Length.units(minimum.squared.root()) }
+}
+
+fn encounter(spell: Spell) -> Encounter {
+  Encounter { start: spell.start * 1us, end: spell.end * 1us, closest: approach(spell.closest) }
 }
 
 // Returns true if the two are known to stay clear for all the time that they share. Touching isn't
@@ -59,7 +90,7 @@ pub fn is_clear(first: Track, second: Track) -> Bool {
 
 fn meets_in(first: Track, second: Track, stretch: Stretch) -> Bool {
   apart = Separation(first.leg(stretch.first_leg), second.leg(stretch.second_leg))
-  apart.least(stretch.start, stretch.end).compare_with(reach(first, second)) <= 0
+  apart.minimum(stretch.start, stretch.end).squared.compare_with(reach(first, second)) <= 0
 }
 
 // The distance at which the two touch, in a Length's units.

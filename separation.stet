@@ -13,6 +13,9 @@ internal type Separation { a: Integer, b: Integer, c: Integer, scale: Integer }
 // A squared distance, as an exact fraction with a positive denominator.
 internal type Squared { numerator: Integer, denominator: Integer }
 
+// A closest approach. Its distance is exact, and its time is rounded down.
+internal data Minimum { time: Tick, squared: Squared }
+
 // Along one axis, the offset at tick t is base + rate t, divided by the durations of both legs.
 data Offset { base: Integer, rate: Integer }
 
@@ -59,13 +62,28 @@ fn Separation.at(self, time: Tick) -> Squared {
 // Returns -1 if the two are closing, 1 if they're parting, and 0 if neither.
 fn Separation.trend(self, time: Tick) -> Int { @a.mul_int(time).add(@b).sign() }
 
-// Returns the least squared distance from `start` to `end`, which needn't fall on a tick.
-internal fn Separation.least(self, start: Tick, end: Tick) -> Squared {
-  if @trend(start) >= 0 { return @at(start) }
-  if @trend(end) <= 0 { return @at(end) }
+// Returns the earliest closest approach from `start` to `end`, which needn't fall on a tick.
+internal fn Separation.minimum(self, start: Tick, end: Tick) -> Minimum {
+  if @trend(start) >= 0 { return Minimum { time: start, squared: @at(start) } }
+  if @trend(end) <= 0 { return Minimum { time: end, squared: @at(end) } }
 
-  // The parabola's vertex is in between.
-  Squared { numerator: @a.mul(@c).sub(@b.mul(@b)), denominator: @a.mul(@scale) }
+  // The parabola's vertex is in between, at -b / a.
+  vertex = @b.neg().div_rem_floor(@a) else panic("the trend changes, so a isn't 0")
+  Minimum {
+    time: vertex.quotient.to_int() else panic("the vertex is between two ticks"),
+    squared: Squared { numerator: @a.mul(@c).sub(@b.mul(@b)), denominator: @a.mul(@scale) },
+  }
+}
+
+internal fn Squared.is_less_than(self, other: Squared) -> Bool {
+  @numerator.mul(other.denominator).compare(other.numerator.mul(@denominator)) < 0
+}
+
+// Returns the distance itself, rounded up.
+internal fn Squared.root(self) -> Int {
+  rounded = @numerator.div_rounded(@denominator, :ceiling) else panic("the denominator is positive")
+  square = rounded.to_i128() else panic("coordinates are limited")
+  first_where(0, Int.max_value(), distance => i128(distance) * distance >= square)
 }
 
 // Returns -1, 0 or 1 as the distance is less than, equal to or more than `distance`.
@@ -81,13 +99,13 @@ internal fn Separation.time_within(self, reach: Int, start: Tick, end: Tick) -> 
   entry = if @at(start).compare_with(reach) <= 0 {
     start
   } else {
-    first_tick_where(start + 1, end + 1, time => not @is_yet_to_enter(reach, time)) - 1
+    first_where(start + 1, end + 1, time => not @is_yet_to_enter(reach, time)) - 1
   }
 
   exit = if @at(end).compare_with(reach) <= 0 {
     end
   } else {
-    first_tick_where(entry, end, time => @has_left(reach, time))
+    first_where(entry, end, time => @has_left(reach, time))
   }
 
   (entry, exit)
@@ -101,8 +119,8 @@ fn Separation.has_left(self, reach: Int, time: Tick) -> Bool {
   @trend(time) >= 0 and @at(time).compare_with(reach) >= 0
 }
 
-// Returns `end` if no tick before it passes. Once one tick passes, all the later ones must.
-fn first_tick_where(start: Int, end: Int, passes: fn(Tick) -> Bool) -> Int {
+// Returns `end` if no number before it passes. Once one passes, all the larger ones must.
+fn first_where(start: Int, end: Int, passes: fn(Int) -> Bool) -> Int {
   var low = start, high = end
   while low < high {
     middle = low + (high - low) / 2

@@ -88,6 +88,19 @@ pub fn is_clear(first: Track, second: Track) -> Bool {
   times.unknown.is_empty() and not times.known.any(stretch => meets_in(first, second, stretch))
 }
 
+// Returns the earliest of the candidate delays, which may be in any order, at which `track` is
+// known to be clear of all the others. Returns none if no candidate is. It fails only if a delay
+// that it tries would move a sample outside the range of a Duration.
+pub fn first_clear_delay(track: Track, others: [Track], candidates: [Duration]) -> Duration?
+    fails TrackError {
+  for delay in candidates.sorted() {
+    delayed = track.delayed(delay)
+    if others.all(other => is_clear(delayed, other)) { return delay }
+  }
+
+  none
+}
+
 fn meets_in(first: Track, second: Track, stretch: Stretch) -> Bool {
   apart = Separation(first.leg(stretch.first_leg), second.leg(stretch.second_leg))
   apart.minimum(stretch.start, stretch.end).squared.compare_with(reach(first, second)) <= 0

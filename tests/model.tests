@@ -1,0 +1,211 @@
+// Compares the package with a slow model, in a world small enough to visit every microsecond.
+//
+// The model shares no code or formula with the package. Within one microsecond, the offset between
+// two things traces a line segment, and the model measures that segment's distance from the origin.
+
+import arrays
+import nearmiss { Approach, Coordinate, Encounter, Length, Presence, Radius, Report, Sample, Span }
+import nearmiss { Track, compare, first_clear_delay, is_clear }
+import random
+
+// Samples are 1 to 6 microseconds apart, so every position on a tick is a whole number of 60ths.
+const parts = 60
+
+type Vector = [Int; 3]
+
+// A squared distance of numerator / denominator, reached in the microsecond that starts at `tick`.
+data Reading { tick: Int, numerator: i128, denominator: i128 }
+
+fn random_track(edit rng: random.Rng) -> Track {
+  spread = 1 + rng.below(6)
+  height = rng.below(2)
+  var samples = List<Sample>(), tick = rng.below(9) - 4
+  for _ in 0..=rng.below(7) {
+    x = random_coordinate(edit rng, spread)
+    y = random_coordinate(edit rng, spread)
+    samples.push(Sample(tick * 1us, x, y, random_coordinate(edit rng, height)))
+    tick += 1 + rng.below(6)
+  }
+
+  radius: Radius = Length.units(rng.below(3))
+  max_gap: Duration? = if rng.below(2) == 0 { none } else { rng.below(7) * 1us }
+  before = Presence.all[rng.below(2)]
+  Track.new(samples, radius, max_gap, before, Presence.all[rng.below(2)])
+}
+
+fn random_coordinate(edit rng: random.Rng, spread: Int) -> Coordinate {
+  Length.units(rng.below(2 * spread + 1) - spread)
+}
+
+fn first_tick(track: Track) -> Int { track.samples[0].time.micros() }
+fn last_tick(track: Track) -> Int { track.samples[track.samples.size - 1].time.micros() }
+
+fn is_present(track: Track, tick: Int) -> Bool {
+  (tick >= first_tick(track) or track.before == :parked)
+    and (tick <= last_tick(track) or track.after == :parked)
+}
+
+// Whether one gap holds all of the time from `start` to `end`, apart from its own two samples.
+fn is_in_gap(track: Track, start: Int, end: Int) -> Bool {
+  limit = track.max_gap else return false
+  any i in 1..track.samples.size {
+    track.samples[i].time - track.samples[i - 1].time > limit
+      and track.samples[i - 1].time.micros() < end
+      and start < track.samples[i].time.micros()
+  }
+}
+
+fn vector(sample: Sample) -> Vector { [sample.x.units, sample.y.units, sample.z.units] }
+fn minus(p: Vector, q: Vector) -> Vector { [p[0] - q[0], p[1] - q[1], p[2] - q[2]] }
+fn dot(p: Vector, q: Vector) -> Int { p[0] * q[0] + p[1] * q[1] + p[2] * q[2] }
+
+fn cross(p: Vector, q: Vector) -> Vector {
+  [p[1] * q[2] - p[2] * q[1], p[2] * q[0] - p[0] * q[2], p[0] * q[1] - p[1] * q[0]]
+}
+
+// Finds the position, in 60ths, by taking one step for each microsecond.
+fn position(track: Track, tick: Int) -> Vector {
+  var here = arrays.map(vector(track.samples[0]), value => value * parts)
+  for i in 1..track.samples.size {
+    (from, to) = (track.samples[i - 1], track.samples[i])
+    for _ in from.time.micros()..min(to.time.micros(), tick) {
+      for axis in 0..3 {
+        here[axis] += (vector(to)[axis] - vector(from)[axis]) * parts
+          / (to.time - from.time).micros()
+      }
+    }
+  }
+
+  here
+}
+
+// Whether the point of the segment from p to q that's nearest the origin is between its ends.
+fn dips(p: Vector, q: Vector) -> Bool { dot(p, minus(q, p)) < 0 and dot(q, minus(q, p)) > 0 }
+
+// Measures from the origin to the segment. If q is nearest, the next tick's reading will have it.
+fn reading(tick: Int, p: Vector, q: Vector) -> Reading {
+  if dips(p, q) {
+    along = minus(q, p)
+    area = cross(p, q)
+    Reading { tick, numerator: dot(area, area), denominator: dot(along, along) * parts * parts }
+  } else {
+    Reading { tick, numerator: dot(p, p), denominator: parts * parts }
+  }
+}
+
+fn closest(readings: [Reading]) -> Approach? {
+  var best = try readings.first()
+  for next in readings {
+    if next.numerator * best.denominator < best.numerator * next.denominator { best = next }
+  }
+
+  var distance = 0
+  while best.denominator * distance * distance < best.numerator { distance += 1 }
+  Approach { time: best.tick * 1us, distance: Length.units(distance) }
+}
+
+fn model_report(a: Track, b: Track) -> Report {
+  reach = a.radius.units + b.radius.units
+  var readings = List<Reading>(), near = List<Span>(), unknown = List<Span>()
+  last = max(last_tick(a), last_tick(b))
+
+  // Visits each tick, and then the time between it and the next.
+  for tick in min(first_tick(a), first_tick(b))..=last {
+    for end in tick..=min(tick + 1, last) {
+      if not [tick, end].all(time => is_present(a, time) and is_present(b, time)) { continue }
+      span = Span { start: tick * 1us, end: end * 1us }
+      if is_in_gap(a, tick, end) or is_in_gap(b, tick, end) {
+        add_span(edit unknown, span, is_in_gap(a, tick, tick) or is_in_gap(b, tick, tick))
+        continue
+      }
+
+      p = minus(position(a, tick), position(b, tick))
+      q = minus(position(a, end), position(b, end))
+      here = reading(tick, p, q)
+      readings.push(here)
+
+      // The time between two ticks doesn't count if they only touch on one of those ticks.
+      limit = reach * reach * parts * parts
+      is_near = dot(p, p) < limit
+        or dot(q, q) < limit
+        or (p == q and dot(p, p) == limit)
+        or (dips(p, q) and here.numerator <= here.denominator * reach * reach)
+
+      if is_near { add_span(edit near, span, true) }
+    }
+  }
+
+  encounters = near.map(span => {
+    inside = readings.filter(each_one => span.start <= each_one.tick * 1us <= span.end)
+    Encounter { start: span.start, end: span.end, closest: closest(inside) else panic("it's near") }
+  })
+
+  Report { closest: closest(readings), encounters, unknown }
+}
+
+fn add_span(edit spans: List<Span>, span: Span, may_join: Bool) {
+  if may_join and edit spans.last() is some(last) and last.end == span.start {
+    last.end = span.end
+  } else {
+    spans.push(span)
+  }
+}
+
+fn model_is_clear(a: Track, b: Track) -> Bool {
+  report = model_report(a, b)
+  report.encounters.is_empty() and report.unknown.is_empty()
+}
+
+test "reports agree with the model, in either order" (seed: u64) {
+  var rng = random.new(seed)
+  for _ in 0..30 {
+    a = random_track(edit rng)
+    b = random_track(edit rng)
+    expected = model_report(a, b)
+    expect compare(a, b) == expected
+    expect compare(b, a) == expected
+    expect is_clear(a, b) == model_is_clear(a, b)
+    expect is_clear(b, a) == is_clear(a, b)
+  }
+}
+
+test "suggested delays agree with the model" (seed: u64) {
+  var rng = random.new(seed)
+  for _ in 0..5 {
+    track = random_track(edit rng)
+    var others = List<Track>(), candidates = List<Duration>()
+    for _ in 0..rng.below(3) { others.push(random_track(edit rng)) }
+    for _ in 0..rng.below(6) { candidates.push((rng.below(30) - 5) * 1us) }
+
+    clear = candidates.filter(delay => {
+      samples = track.samples.map(sample => Sample { ..sample, time: sample.time + delay })
+      moved = Track.new(samples, track.radius, track.max_gap, track.before, track.after)
+      others.all(other => model_is_clear(moved, other))
+    })
+
+    expect first_clear_delay(track, others, candidates) == clear.min()
+  }
+}
+
+// Generated values lean toward the ends of their ranges, which the small world never reaches.
+data Plan { samples: List<Sample>, radius: Radius, before: Presence, after: Presence }
+
+fn planned_track(plan: Plan) -> Track {
+  var samples = (plan.samples + [Sample(0s, 0, 0)]).sorted_by(sample => sample.time)
+  samples.dedup_by(sample => sample.time)
+  Track.new(samples, plan.radius, none, plan.before, plan.after)
+}
+
+test "answers of any size are symmetric, and agree with each other" (first: Plan, second: Plan) {
+  (a, b) = (planned_track(first), planned_track(second))
+  report = compare(a, b)
+  expect compare(b, a) == report
+  expect is_clear(a, b) == report.encounters.is_empty()
+
+  approach = report.closest else panic("both have a sample at 0s")
+  expect (approach.distance > a.radius + b.radius) == is_clear(a, b)
+  for encounter in report.encounters {
+    expect encounter.start <= encounter.closest.time <= encounter.end
+    expect approach.distance <= encounter.closest.distance <= a.radius + b.radius
+  }
+}

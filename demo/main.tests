@@ -1,0 +1,16 @@
+import system { FakeLog, FakeStdout }
+
+test "the cart waits for the forklift, and then for the cleaner's gap to end" {
+  var stdout = FakeStdout.new()
+  code = with Console = edit stdout, Log = FakeLog.new() { main() }
+  expect code == 0
+  expect stdout.out.utf8_lossy().lines() == [
+    "Cart and forklift",
+    "  closest known approach: 0.000000 m at 6s",
+    "  too close from 4.661483s to 7.5s",
+    "Cart and cleaner",
+    "  closest known approach: 3.605552 m at 16s",
+    "  unknown from 4s to 12s",
+    "Start the cart 12s later.",
+  ]
+}

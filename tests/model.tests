@@ -3,7 +3,6 @@
 // The model shares no code or formula with the package. Within one microsecond, the offset between
 // two things traces a line segment, and the model measures that segment's distance from the origin.
 
-import arrays
 import nearmiss { Approach, Coordinate, Encounter, Length, Presence, Radius, Report, Sample, Span }
 import nearmiss { Track, compare, first_clear_delay, is_clear }
 import random
@@ -65,7 +64,8 @@ fn cross(p: Vector, q: Vector) -> Vector {
 
 // Finds the position, in 60ths, by taking one step for each microsecond.
 fn position(track: Track, tick: Int) -> Vector {
-  var here = arrays.map(vector(track.samples[0]), value => value * parts)
+  origin = vector(track.samples[0])
+  var here = [origin[0] * parts, origin[1] * parts, origin[2] * parts]
   for i in 1..track.samples.size {
     (from, to) = (track.samples[i - 1], track.samples[i])
     for _ in from.time.micros()..min(to.time.micros(), tick) {

@@ -1,5 +1,8 @@
 // Lines up two tracks, by cutting the time that they share at every sample of either one.
 
+part proofs/timeline
+
+import ./meaning { Instant, instant, is_in_gap, is_known, is_shared, is_unknown, reached, tick_of }
 import ./tracks { Track }
 
 // A time in microseconds, with the range of a Duration.
@@ -15,6 +18,11 @@ internal data Stretch { start: Tick, end: Tick, first_leg: Size, second_leg: Siz
 internal data Timeline { known: List<Stretch>, unknown: List<Span> }
 
 internal fn line_up(first: Track, second: Track) -> Timeline {
+  claim every stretch in result.known { stretch.fits(first, second) }
+  claim are_in_order(result.known)
+  claim every time: Instant { result.covers(first, second, time) }
+  claim every span in result.unknown { span.is_gap(first, second) }
+
   var timeline = Timeline { known: [], unknown: [] }
   shared = shared_time(first, second) else return timeline
   last: Tick = shared.end.micros()
@@ -22,23 +30,13 @@ internal fn line_up(first: Track, second: Track) -> Timeline {
   var start: Tick = shared.start.micros()
   var first_leg = leg_number_at(first, start), second_leg = leg_number_at(second, start)
   loop {
-    end = min(leg_end(first, first_leg, last), leg_end(second, second_leg, last))
-    stretch = Stretch { start, end, first_leg, second_leg }
+    invariant shared.start.micros() <= start <= last
+    invariant first_leg == reached(first, start) and second_leg == reached(second, start)
+    invariant timeline.is_right_before(first, second, start)
+    decreases last - start
 
-    if not first.is_gap(first.leg(first_leg)) and not second.is_gap(second.leg(second_leg)) {
-      timeline.known.push(stretch)
-    } else if is_known_at(first, first_leg, start) and is_known_at(second, second_leg, start) {
-      // A sample is still a known position when a gap follows it.
-      timeline.known.push(Stretch { ..stretch, end: start })
-      if start < end {
-        timeline.unknown.push(Span { start: start * 1us, end: end * 1us })
-      }
-    } else if edit timeline.unknown.last() is some(open) {
-      // The gap that this starts in was already open in the previous stretch.
-      open.end = end * 1us
-    } else {
-      timeline.unknown.push(Span { start: start * 1us, end: end * 1us })
-    }
+    end = min(leg_end(first, first_leg, last), leg_end(second, second_leg, last))
+    timeline.add(first, second, Stretch { start, end, first_leg, second_leg })
 
     // The last instant gets a stretch of its own, since it may be the sample that ends a gap.
     if start == last { return timeline }
@@ -49,9 +47,57 @@ internal fn line_up(first: Track, second: Track) -> Timeline {
   }
 }
 
+// Files the next piece of shared time as known or unknown.
+fn Timeline.add(edit self, first: Track, second: Track, piece: Stretch) {
+  proved require piece.is_piece_of(first, second), @is_right_before(first, second, piece.start)
+  claim @is_right_before(first, second, piece.end)
+  claim if piece.start == piece.end { @covers(first, second, instant(piece.end)) }
+
+  proof piece_is_uniform(first, second, piece)
+  Stretch { start, end, first_leg, second_leg } = piece
+  gap = Span { start: start * 1us, end: end * 1us }
+  prove gap.start.micros() == start and gap.end.micros() == end
+  spec spans = @unknown
+  proof pushing_keeps_spans(@unknown, gap)
+  if not first.is_gap(first.leg(first_leg)) and not second.is_gap(second.leg(second_leg)) {
+    prove piece.fits(first, second)
+    proof pushing_keeps_stretches(@known, piece)
+    @known.push(piece)
+    prove every time: Instant {
+      if time.is_in(start, end) { has_stretch(@known, time) }
+    }
+  } else if is_known_at(first, first_leg, start) and is_known_at(second, second_leg, start) {
+    // A sample is still a known position when a gap follows it.
+    prove Stretch { ..piece, end: start }.fits(first, second)
+    proof pushing_keeps_stretches(@known, Stretch { ..piece, end: start })
+    @known.push(Stretch { ..piece, end: start })
+    prove if start < end { gap.is_gap(first, second) }
+    if start < end { @unknown.push(gap) }
+  } else if edit @unknown.last() is some(open) {
+    // The gap that this starts in was already open in the previous piece.
+    prove gap.is_gap(first, second)
+    prove is_unknown(first, second, instant(start))
+    open.end = gap.end
+    prove open.is_gap(first, second)
+    prove every time: Instant {
+      if has_span(spans, time) or time.is_in(start, end) { has_span(@unknown, time) }
+    }
+  } else {
+    prove gap.is_gap(first, second)
+    @unknown.push(gap)
+  }
+}
+
 // Returns the time in which both things are present, or none if there isn't any. If both are parked
 // at an end, it stops at their outermost sample, since nothing changes beyond that.
 fn shared_time(first: Track, second: Track) -> Span? {
+  claim every time: Instant {
+    is_shared(first, second, time)
+      == (result is some(span) and time.is_in(span.start.micros(), span.end.micros()))
+  }
+
+  claim if result is some(span) { span.start <= span.end }
+
   earliest = min(first.samples[0].time, second.samples[0].time)
   latest = max(last_time(first), last_time(second))
   start = max(arrival(first, earliest), arrival(second, earliest))
@@ -76,6 +122,8 @@ fn departure(track: Track, latest: Duration) -> Duration {
 }
 
 fn leg_number_at(track: Track, time: Tick) -> Size {
+  claim result == reached(track, time)
+
   track.samples.partition_point(sample => sample.time.micros() <= time)
 }
 
@@ -93,4 +141,72 @@ fn is_known_at(track: Track, number: Size, time: Tick) -> Bool {
 
   leg = track.leg(number)
   not track.is_gap(leg) or leg.from.time.micros() == time
+}
+
+// The claims above are written in terms of these definitions.
+
+// The stretch is a piece in which both positions are known.
+internal spec fn Stretch.fits(self, first: Track, second: Track) -> Bool {
+  @is_piece_of(first, second)
+    and is_known(first, second, instant(@start))
+    and (@start == @end or is_known(first, second, just_after(@start)))
+}
+
+internal spec fn stays_on_leg(track: Track, leg: Int, start: Int, end: Int) -> Bool {
+  leg == reached(track, start) and (leg == track.samples.size or end <= tick_of(track, leg))
+}
+
+internal spec fn just_after(tick: Int) -> Instant { Instant { tick, part: 1, parts: 2 } }
+
+internal spec fn are_in_order(stretches: [Stretch]) -> Bool {
+  every later in 0..stretches.size {
+    every earlier in 0..later { stretches[earlier].end <= stretches[later].start }
+  }
+}
+
+internal spec fn has_stretch(stretches: [Stretch], time: Instant) -> Bool {
+  any stretch in stretches { time.is_in(stretch.start, stretch.end) }
+}
+
+internal spec fn has_span(spans: [Span], time: Instant) -> Bool {
+  any span in spans { time.is_in(span.start.micros(), span.end.micros()) }
+}
+
+// All of the span is unknown, apart from an end that falls on a sample.
+internal spec fn Span.is_gap(self, first: Track, second: Track) -> Bool {
+  start = @start.micros()
+  end = @end.micros()
+  start <= end
+    and is_unknown(first, second, if start == end { instant(start) } else { just_after(start) })
+    and every time: Instant {
+      if time.is_in(start, end) and not time.is_on(start) and not time.is_on(end) {
+        is_unknown(first, second, time)
+      }
+    }
+}
+
+internal spec fn Timeline.covers(self, first: Track, second: Track, time: Instant) -> Bool {
+  (not is_known(first, second, time) or has_stretch(@known, time))
+    and (not is_unknown(first, second, time) or has_span(@unknown, time))
+}
+
+spec fn Timeline.is_right_before(self, first: Track, second: Track, tick: Int) -> Bool {
+  are_in_order(@known)
+    and (every stretch in @known { stretch.fits(first, second) and stretch.end <= tick })
+    and (every span in @unknown { span.is_gap(first, second) and span.end.micros() <= tick })
+    and (every time: Instant {
+      if time.tick < tick { @covers(first, second, time) }
+    })
+    and (@unknown.is_empty()
+      or not is_unknown(first, second, instant(tick))
+      or @unknown[@unknown.size - 1].end.micros() == tick)
+}
+
+// The piece is shared time, with no sample of either track strictly inside it.
+spec fn Stretch.is_piece_of(self, first: Track, second: Track) -> Bool {
+  @start <= @end
+    and is_shared(first, second, instant(@start))
+    and is_shared(first, second, instant(@end))
+    and stays_on_leg(first, @first_leg, @start, @end)
+    and stays_on_leg(second, @second_leg, @start, @end)
 }

@@ -42,6 +42,10 @@ pub type Track {
   pub readonly before: Presence,
   pub readonly after: Presence,
 } where samples.size > 0
+  claim (@max_gap else 0s) >= 0s
+  claim every later in 0..@samples.size {
+    every earlier in 0..later { @samples[earlier].time < @samples[later].time }
+  }
 
 // An index is the position of the offending sample, counted from 0.
 pub type TrackError = no_samples | out_of_order(Int) | negative_max_gap | time_out_of_range(Int)
@@ -66,11 +70,28 @@ pub fn Track.new(
   before: Presence = :absent,
   after: Presence = :absent,
 ) -> Track fails TrackError {
+  claim succeeds
+    == (not (old samples).is_empty()
+      and (max_gap else 0s) >= 0s
+      and every i in 1..(old samples).size { (old samples)[i - 1].time < (old samples)[i].time })
+
+  claim if succeeds {
+    result.samples == old samples
+      and result.radius == radius
+      and result.max_gap == max_gap
+      and result.before == before
+      and result.after == after
+  }
+
   if samples.is_empty() { fail :no_samples }
   if max_gap is some(limit) and limit < 0s { fail :negative_max_gap }
 
   // Sorting would hide a mistake, and two samples with one time would be a jump with no path.
   for index in 1..samples.size {
+    invariant every later in 0..index {
+      every earlier in 0..later { samples[earlier].time < samples[later].time }
+    }
+
     if samples[index].time <= samples[index - 1].time { fail :out_of_order(index) }
   }
 
@@ -79,8 +100,21 @@ pub fn Track.new(
 
 // Returns the same motion, started later. A negative delay starts it earlier.
 pub fn Track.delayed(self, delay: Duration) -> Track fails TrackError {
+  claim fails == @samples.any(sample => (sample.time.micros() + delay.micros()).abs() > 1 << 60)
+  claim if succeeds {
+    result.radius == @radius
+      and result.max_gap == @max_gap
+      and result.before == @before
+      and result.after == @after
+      and result.samples.size == @samples.size
+      and every i, sample in result.samples { is_shifted(@samples[i], delay, sample) }
+  }
+
   var samples = List<Sample>()
   for index, sample in @samples {
+    invariant samples.size == index
+    invariant every i in 0..index { is_shifted(@samples[i], delay, samples[i]) }
+
     // Adding the Durations themselves would clamp, and change the motion.
     time = Duration.checked_from_micros(sample.time.micros() + delay.micros())
       else fail :time_out_of_range(index)
@@ -88,6 +122,13 @@ pub fn Track.delayed(self, delay: Duration) -> Track fails TrackError {
   }
 
   Track { ..self, samples }
+}
+
+spec fn is_shifted(original: Sample, delay: Duration, shifted: Sample) -> Bool {
+  shifted.time.micros() == original.time.micros() + delay.micros()
+    and shifted.x == original.x
+    and shifted.y == original.y
+    and shifted.z == original.z
 }
 
 // Straight, steady motion between two samples. For a parked thing, the two are the same sample.

@@ -1,0 +1,65 @@
+// What the claims mean by a time, a position and being too close.
+//
+// These definitions are never compiled. They're written from SPEC.md in terms of the samples alone,
+// and call none of the package's code, so that a slip in that code can't change them too.
+
+import ./tracks { Sample, Track }
+
+// Any fraction of a microsecond: the time tick + part / parts.
+pub spec data Instant { tick: Int, part: Int, parts: Int } where 0 <= part < parts
+
+pub spec fn instant(tick: Int) -> Instant { Instant { tick, part: 0, parts: 1 } }
+
+pub spec fn Instant.is_on(self, tick: Int) -> Bool { @tick == tick and @part == 0 }
+pub spec fn Instant.is_from(self, tick: Int) -> Bool { @tick >= tick }
+pub spec fn Instant.is_by(self, tick: Int) -> Bool { @tick < tick or @is_on(tick) }
+pub spec fn Instant.is_in(self, start: Int, end: Int) -> Bool { @is_from(start) and @is_by(end) }
+
+pub spec fn tick_of(track: Track, index: Int) -> Int {
+  require 0 <= index < track.samples.size
+
+  track.samples[index].time.micros()
+}
+
+pub spec fn first_tick(track: Track) -> Int { tick_of(track, 0) }
+pub spec fn last_tick(track: Track) -> Int { tick_of(track, track.samples.size - 1) }
+
+pub spec fn is_present(track: Track, time: Instant) -> Bool {
+  (track.before == :parked or time.is_from(first_tick(track)))
+    and (track.after == :parked or time.is_by(last_tick(track)))
+}
+
+// Both things are present, and the time is between their earliest and latest samples.
+pub spec fn is_shared(a: Track, b: Track, time: Instant) -> Bool {
+  is_present(a, time)
+    and is_present(b, time)
+    and time.is_in(min(first_tick(a), first_tick(b)), max(last_tick(a), last_tick(b)))
+}
+
+// How many samples are at or before a tick.
+pub spec fn reached(track: Track, tick: Int) -> Int {
+  opaque
+
+  claim 0 <= result <= track.samples.size
+  claim result == 0 or tick_of(track, result - 1) <= tick
+  claim result == track.samples.size or tick < tick_of(track, result)
+
+  track.samples.find_where(sample => sample.time.micros() > tick) else track.samples.size
+}
+
+// The time is strictly between two samples that are more than the limit apart.
+pub spec fn is_in_gap(track: Track, time: Instant) -> Bool {
+  next = reached(track, time.tick)
+  0 < next < track.samples.size
+    and not time.is_on(tick_of(track, next - 1))
+    and track.max_gap is some(limit)
+    and tick_of(track, next) - tick_of(track, next - 1) > limit.micros()
+}
+
+pub spec fn is_known(a: Track, b: Track, time: Instant) -> Bool {
+  is_shared(a, b, time) and not is_in_gap(a, time) and not is_in_gap(b, time)
+}
+
+pub spec fn is_unknown(a: Track, b: Track, time: Instant) -> Bool {
+  is_shared(a, b, time) and (is_in_gap(a, time) or is_in_gap(b, time))
+}

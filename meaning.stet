@@ -63,3 +63,67 @@ pub spec fn is_known(a: Track, b: Track, time: Instant) -> Bool {
 pub spec fn is_unknown(a: Track, b: Track, time: Instant) -> Bool {
   is_shared(a, b, time) and (is_in_gap(a, time) or is_in_gap(b, time))
 }
+
+pub spec data Fraction { numerator: Int, denominator: Int } where denominator > 0
+
+pub spec fn Fraction.is_at_most(self, other: Fraction) -> Bool {
+  @numerator * other.denominator <= other.numerator * @denominator
+}
+
+pub spec fn Fraction.equals(self, other: Fraction) -> Bool {
+  @numerator * other.denominator == other.numerator * @denominator
+}
+
+pub spec fn square(n: Int) -> Fraction { Fraction { numerator: n * n, denominator: 1 } }
+
+// The point (x / parts, y / parts, z / parts), in a Length's units.
+pub spec data Place { x: Int, y: Int, z: Int, parts: Int } where parts > 0
+
+pub spec fn place_of(sample: Sample) -> Place {
+  Place { x: sample.x.units, y: sample.y.units, z: sample.z.units, parts: 1 }
+}
+
+// Straight, steady motion: the mean of two samples, weighted by how much of the time has passed.
+pub spec fn place_between(from: Sample, to: Sample, time: Instant) -> Place {
+  require from.time < to.time
+
+  whole = (to.time.micros() - from.time.micros()) * time.parts
+  done = (time.tick - from.time.micros()) * time.parts + time.part
+  Place {
+    x: from.x.units * (whole - done) + to.x.units * done,
+    y: from.y.units * (whole - done) + to.y.units * done,
+    z: from.z.units * (whole - done) + to.z.units * done,
+    parts: whole,
+  }
+}
+
+pub spec fn place_at(track: Track, time: Instant) -> Place {
+  next = reached(track, time.tick)
+  if next == 0 { return place_of(track.samples[0]) }
+  if next == track.samples.size { return place_of(track.samples[next - 1]) }
+  place_between(track.samples[next - 1], track.samples[next], time)
+}
+
+pub spec fn squared_between(p: Place, q: Place) -> Fraction {
+  opaque
+
+  x = p.x * q.parts - q.x * p.parts
+  y = p.y * q.parts - q.y * p.parts
+  z = p.z * q.parts - q.z * p.parts
+  parts = p.parts * q.parts
+  Fraction { numerator: x * x + y * y + z * z, denominator: parts * parts }
+}
+
+pub spec fn squared_distance(a: Track, b: Track, time: Instant) -> Fraction {
+  opaque
+
+  squared_between(place_at(a, time), place_at(b, time))
+}
+
+pub spec fn is_within(a: Track, b: Track, time: Instant, distance: Int) -> Bool {
+  distance >= 0 and squared_distance(a, b, time).is_at_most(square(distance))
+}
+
+pub spec fn is_too_close(a: Track, b: Track, time: Instant) -> Bool {
+  is_known(a, b, time) and is_within(a, b, time, a.radius.units + b.radius.units)
+}

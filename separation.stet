@@ -3,15 +3,23 @@
 // The offset between them is linear in time, so its square is a quadratic. That's kept in big
 // integers, with no rounding, so a graze is never confused with a near miss.
 
+part proofs/separation
+
 import big { Integer }
+import ./meaning { Fraction, Instant, Place, instant, square, squared_between }
 import ./timeline { Tick }
 import ./tracks { Coordinate, Leg }
 
+// Opposite corners of the range of coordinates are a little closer than this.
+const max_distance = 3_500_000_000_000_000_000
+
 // At tick t, the squared distance is (a t² + 2 b t + c) / scale, in a Length's units.
 internal type Separation { a: Integer, b: Integer, c: Integer, scale: Integer }
+  claim @a.value() >= 0 and @scale.value() > 0
 
 // A squared distance, as an exact fraction with a positive denominator.
 internal type Squared { numerator: Integer, denominator: Integer }
+  claim @denominator.value() > 0
 
 // A closest approach. Its distance is exact, and its time is rounded down.
 internal data Minimum { time: Tick, squared: Squared }
@@ -20,6 +28,12 @@ internal data Minimum { time: Tick, squared: Squared }
 data Offset { base: Integer, rate: Integer }
 
 internal fn Separation.new(first: Leg, second: Leg) -> Separation {
+  claim every time: Instant {
+    result.value(time).equals(squared_between(place_on(first, time), place_on(second, time)))
+  } by {
+    expands(first, second, result, time)
+  }
+
   x = offset(first, first.from.x, first.to.x, second, second.from.x, second.to.x)
   y = offset(first, first.from.y, first.to.y, second, second.from.y, second.to.y)
   z = offset(first, first.from.z, first.to.z, second, second.from.z, second.to.z)
@@ -41,6 +55,11 @@ fn offset(
   second_from: Coordinate,
   second_to: Coordinate,
 ) -> Offset {
+  claim result.base.value()
+    == base_of(first, first_from.units, first_to.units, second, second_from.units, second_to.units)
+  claim result.rate.value()
+    == rate_of(first, first_from.units, first_to.units, second, second_from.units, second_to.units)
+
   first_move = first_to.units - first_from.units
   second_move = second_to.units - second_from.units
   first_base = base(first, first_from.units, first_move).mul_int(second.duration())
@@ -55,15 +74,31 @@ fn base(leg: Leg, from: Int, move: Int) -> Integer {
 }
 
 fn Separation.at(self, time: Tick) -> Squared {
+  claim result.value() == @value(instant(time))
+
   numerator = @a.mul_int(time).add(@b).add(@b).mul_int(time).add(@c)
   Squared { numerator, denominator: @scale }
 }
 
 // Returns -1 if the two are closing, 1 if they're parting, and 0 if neither.
-fn Separation.trend(self, time: Tick) -> Int { @a.mul_int(time).add(@b).sign() }
+fn Separation.trend(self, time: Tick) -> Int {
+  claim (result >= 0) == (@slope(time) >= 0) and (result <= 0) == (@slope(time) <= 0)
+
+  @a.mul_int(time).add(@b).sign()
+}
 
 // Returns the earliest closest approach from `start` to `end`, which needn't fall on a tick.
 internal fn Separation.minimum(self, start: Tick, end: Tick) -> Minimum {
+  require start <= end
+  claim every time: Instant {
+    if time.is_in(start, end) { result.squared.value().is_at_most(@value(time)) }
+  } by {
+    least_is_least(self, start, end, time)
+  }
+
+  claim @least_at(start, end).tick == result.time and @least_at(start, end).is_in(start, end)
+  claim result.squared.value().equals(@value(@least_at(start, end)))
+
   if @trend(start) >= 0 { return Minimum { time: start, squared: @at(start) } }
   if @trend(end) <= 0 { return Minimum { time: end, squared: @at(end) } }
 
@@ -76,18 +111,27 @@ internal fn Separation.minimum(self, start: Tick, end: Tick) -> Minimum {
 }
 
 internal fn Squared.is_less_than(self, other: Squared) -> Bool {
+  claim result == not other.value().is_at_most(@value())
+
   @numerator.mul(other.denominator).compare(other.numerator.mul(@denominator)) < 0
 }
 
 // Returns the distance itself, rounded up.
 internal fn Squared.root(self) -> Int {
+  claim result >= 0 and @value().is_at_most(square(result))
+  claim result == 0 or not @value().is_at_most(square(result - 1))
+
   rounded = @numerator.div_rounded(@denominator, :ceiling) else panic("the denominator is positive")
-  square = rounded.to_i128() else panic("coordinates are limited")
-  first_where(0, Int.max_value(), distance => i128(distance) * distance >= square)
+  whole = rounded.to_i128() else panic("coordinates are limited")
+  if whole > i128(max_distance) * max_distance { panic("coordinates are limited") }
+  first_where(0, max_distance, distance => i128(distance) * distance >= whole)
 }
 
 // Returns -1, 0 or 1 as the distance is less than, equal to or more than `distance`.
 internal fn Squared.compare_with(self, distance: Int) -> Int {
+  claim (result <= 0) == @value().is_at_most(square(distance))
+  claim (result >= 0) == square(distance).is_at_most(@value())
+
   @numerator.compare(@denominator.mul_int(distance).mul_int(distance))
 }
 
@@ -95,6 +139,15 @@ internal fn Squared.compare_with(self, distance: Int) -> Int {
 // from `start` to `end`. A parabola has one dip, so that time is unbroken.
 internal fn Separation.time_within(self, reach: Int, start: Tick, end: Tick) -> (Tick, Tick) {
   require start <= end
+  claim start <= result.0 <= result.1 <= end
+  claim every time: Instant {
+    if time.is_in(start, end) and @value(time).is_at_most(square(reach)) {
+      time.is_in(result.0, result.1)
+    }
+  } by {
+    far_before_entry(self, reach, start, result.0, time)
+    far_after_exit(self, reach, end, result.1, time)
+  }
 
   entry = if @at(start).compare_with(reach) <= 0 {
     start
@@ -121,11 +174,60 @@ fn Separation.has_left(self, reach: Int, time: Tick) -> Bool {
 
 // Returns `end` if no number before it passes. Once one passes, all the larger ones must.
 fn first_where(start: Int, end: Int, passes: fn(Int) -> Bool) -> Int {
+  require start <= end
+  claim start <= result <= end
+  claim result == end or passes(result)
+  claim result == start or not passes(result - 1)
+
   var low = start, high = end
   while low < high {
+    invariant start <= low <= high <= end
+    invariant high == end or passes(high)
+    invariant low == start or not passes(low - 1)
+    decreases high - low
+
     middle = low + (high - low) / 2
     if passes(middle) { high = middle } else { low = middle + 1 }
   }
 
   low
+}
+
+// The claims above are written in terms of these definitions.
+
+internal spec fn Squared.value(self) -> Fraction {
+  Fraction { numerator: @numerator.value(), denominator: @denominator.value() }
+}
+
+internal spec fn Separation.value(self, time: Instant) -> Fraction {
+  n = time.tick * time.parts + time.part
+  d = time.parts
+  Fraction {
+    numerator: @a.value() * n * n + 2 * @b.value() * n * d + @c.value() * d * d,
+    denominator: @scale.value() * d * d,
+  }
+}
+
+spec fn Separation.slope(self, tick: Int) -> Int { @a.value() * tick + @b.value() }
+
+// The exact instant of the closest approach.
+internal spec fn Separation.least_at(self, start: Int, end: Int) -> Instant {
+  a = @a.value()
+  if @slope(start) >= 0 { return instant(start) }
+  if @slope(end) <= 0 or a == 0 { return instant(end) }
+  Instant { tick: (-@b.value()).floor_div(a), part: (-@b.value()).floor_mod(a), parts: a }
+}
+
+internal spec fn place_on(leg: Leg, time: Instant) -> Place {
+  Place {
+    x: along(leg, leg.from.x.units, leg.to.x.units, time),
+    y: along(leg, leg.from.y.units, leg.to.y.units, time),
+    z: along(leg, leg.from.z.units, leg.to.z.units, time),
+    parts: leg.duration() * time.parts,
+  }
+}
+
+internal spec fn along(leg: Leg, from: Int, to: Int, time: Instant) -> Int {
+  from * leg.duration() * time.parts
+    + (to - from) * ((time.tick - leg.from.time.micros()) * time.parts + time.part)
 }

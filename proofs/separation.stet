@@ -1,0 +1,189 @@
+part of separation
+
+spec fn base_of(
+  first: Leg,
+  from: Int,
+  to: Int,
+  second: Leg,
+  other_from: Int,
+  other_to: Int,
+) -> Int {
+  (from * first.duration() - (to - from) * first.from.time.micros()) * second.duration()
+    - (other_from * second.duration() - (other_to - other_from) * second.from.time.micros())
+      * first.duration()
+}
+
+spec fn rate_of(
+  first: Leg,
+  from: Int,
+  to: Int,
+  second: Leg,
+  other_from: Int,
+  other_to: Int,
+) -> Int {
+  (to - from) * second.duration() - (other_to - other_from) * first.duration()
+}
+
+spec fn bases(p: Leg, q: Leg) -> Place {
+  Place {
+    x: base_of(p, p.from.x.units, p.to.x.units, q, q.from.x.units, q.to.x.units),
+    y: base_of(p, p.from.y.units, p.to.y.units, q, q.from.y.units, q.to.y.units),
+    z: base_of(p, p.from.z.units, p.to.z.units, q, q.from.z.units, q.to.z.units),
+    parts: 1,
+  }
+}
+
+spec fn rates(p: Leg, q: Leg) -> Place {
+  Place {
+    x: rate_of(p, p.from.x.units, p.to.x.units, q, q.from.x.units, q.to.x.units),
+    y: rate_of(p, p.from.y.units, p.to.y.units, q, q.from.y.units, q.to.y.units),
+    z: rate_of(p, p.from.z.units, p.to.z.units, q, q.from.z.units, q.to.z.units),
+    parts: 1,
+  }
+}
+
+spec fn dot(p: Place, q: Place) -> Int { p.x * q.x + p.y * q.y + p.z * q.z }
+
+// Squaring the offset between two legs gives the quadratic.
+proof fn expands(first: Leg, second: Leg, apart: Separation, time: Instant) {
+  spec base = bases(first, second)
+  spec rate = rates(first, second)
+  spec durations = first.duration() * second.duration()
+
+  require apart.a.value() == dot(rate, rate), apart.b.value() == dot(base, rate)
+  require apart.c.value() == dot(base, base), apart.scale.value() == durations * durations
+
+  claim apart.value(time).equals(squared_between(place_on(first, time), place_on(second, time)))
+
+  p = place_on(first, time)
+  q = place_on(second, time)
+  n = time.tick * time.parts + time.part
+  d = time.parts
+  prove p.x * q.parts - q.x * p.parts == (base.x * d + rate.x * n) * d
+  prove p.y * q.parts - q.y * p.parts == (base.y * d + rate.y * n) * d
+  prove p.z * q.parts - q.z * p.parts == (base.z * d + rate.z * n) * d
+  squares_expand(p, q, base, rate, durations, n, d)
+  prove squared_between(p, q).numerator == apart.value(time).numerator * d * d
+  prove squared_between(p, q).denominator == apart.value(time).denominator * d * d
+}
+
+// The quadratic around a tick: its value there, plus a term for the slope, plus a square.
+proof fn around(apart: Separation, tick: Int, time: Instant) {
+  spec step = (time.tick - tick) * time.parts + time.part
+  spec here = apart.value(instant(tick))
+  claim if step * apart.slope(tick) >= 0 { here.is_at_most(apart.value(time)) }
+  claim if step * apart.slope(tick) >= 0
+      and step != 0
+      and (apart.a.value() > 0 or apart.slope(tick) != 0) {
+    not apart.value(time).is_at_most(here)
+  }
+
+  claim if apart.a.value() == 0 and apart.slope(tick) == 0 { here.equals(apart.value(time)) }
+  claim (step > 0) == not time.is_by(tick) and (step < 0) == not time.is_from(tick)
+
+  d = time.parts
+  rise = 2 * (step * apart.slope(tick)) * d + apart.a.value() * (step * step)
+  prove apart.value(time).numerator == here.numerator * d * d + rise
+  prove apart.value(time).numerator * here.denominator
+      - here.numerator * apart.value(time).denominator
+    == rise * apart.scale.value()
+  rise_is_positive(apart.a.value(), apart.slope(tick), step, d)
+  prove if step * apart.slope(tick) >= 0
+      and step != 0
+      and (apart.a.value() > 0 or apart.slope(tick) != 0) {
+    rise > 0
+  }
+}
+
+proof fn least_is_least(apart: Separation, start: Int, end: Int, time: Instant) {
+  spec a = apart.a.value()
+  spec b = apart.b.value()
+
+  require time.is_in(start, end)
+
+  claim if apart.slope(start) >= 0 { apart.value(instant(start)).is_at_most(apart.value(time)) }
+  claim if apart.slope(end) <= 0 { apart.value(instant(end)).is_at_most(apart.value(time)) }
+  claim if a > 0 {
+    Fraction {
+      numerator: a * apart.c.value() - b * b,
+      denominator: a * apart.scale.value(),
+    }.is_at_most(apart.value(time))
+  }
+
+  around(apart, start, time)
+  around(apart, end, time)
+  n = time.tick * time.parts + time.part
+  d = time.parts
+  prove apart.value(time).numerator * (a * apart.scale.value())
+      - (a * apart.c.value() - b * b) * apart.value(time).denominator
+    == (a * n + b * d) * (a * n + b * d) * apart.scale.value()
+  scaled_square(a * n + b * d, apart.scale.value())
+}
+
+internal proof fn is_transitive(low: Fraction, middle: Fraction, high: Fraction) {
+  claim if low.is_at_most(middle) and middle.is_at_most(high) { low.is_at_most(high) }
+}
+
+proof fn far_before_entry(apart: Separation, reach: Int, start: Int, entry: Int, time: Instant) {
+  claim if not apart.value(instant(start)).is_at_most(square(reach))
+      and apart.slope(entry) <= 0
+      and square(reach).is_at_most(apart.value(instant(entry)))
+      and apart.value(time).is_at_most(square(reach)) {
+    time.is_from(entry)
+  }
+
+  around(apart, entry, time)
+  around(apart, start, time)
+  is_transitive(apart.value(time), square(reach), apart.value(instant(entry)))
+  is_transitive(apart.value(instant(start)), apart.value(time), square(reach))
+}
+
+proof fn far_after_exit(apart: Separation, reach: Int, end: Int, exit: Int, time: Instant) {
+  claim if not apart.value(instant(end)).is_at_most(square(reach))
+      and apart.slope(exit) >= 0
+      and square(reach).is_at_most(apart.value(instant(exit)))
+      and apart.value(time).is_at_most(square(reach)) {
+    time.is_by(exit)
+  }
+
+  around(apart, exit, time)
+  around(apart, end, time)
+  is_transitive(apart.value(time), square(reach), apart.value(instant(exit)))
+  is_transitive(apart.value(instant(end)), apart.value(time), square(reach))
+}
+
+proof fn squares_expand(
+  p: Place,
+  q: Place,
+  base: Place,
+  rate: Place,
+  durations: Int,
+  n: Int,
+  d: Int,
+) {
+  require p.x * q.parts - q.x * p.parts == (base.x * d + rate.x * n) * d
+  require p.y * q.parts - q.y * p.parts == (base.y * d + rate.y * n) * d
+  require p.z * q.parts - q.z * p.parts == (base.z * d + rate.z * n) * d
+  require p.parts * q.parts == durations * d * d
+  claim squared_between(p, q).numerator
+    == (dot(rate, rate) * n * n + 2 * dot(base, rate) * n * d + dot(base, base) * d * d) * d * d
+  claim squared_between(p, q).denominator == durations * durations * d * d * d * d
+
+  unfold squared_between(p, q)
+}
+
+proof fn scaled_square(n: Int, scale: Int) {
+  require scale >= 0
+  claim n * n * scale >= 0
+  claim if n != 0 and scale > 0 { n * n * scale > 0 }
+}
+
+proof fn rise_is_positive(a: Int, slope: Int, step: Int, d: Int) {
+  require a >= 0, d > 0
+
+  spec rise = 2 * (step * slope) * d + a * (step * step)
+  claim if step * slope >= 0 { rise >= 0 }
+  claim if step * slope >= 0 and step != 0 and (a > 0 or slope != 0) { rise > 0 }
+
+  scaled_square(step, a)
+}

@@ -127,3 +127,7 @@ pub spec fn is_within(a: Track, b: Track, time: Instant, distance: Int) -> Bool 
 pub spec fn is_too_close(a: Track, b: Track, time: Instant) -> Bool {
   is_known(a, b, time) and is_within(a, b, time, a.radius.units + b.radius.units)
 }
+
+pub spec fn stays_clear(a: Track, b: Track) -> Bool {
+  every time: Instant { not is_unknown(a, b, time) and not is_too_close(a, b, time) }
+}

@@ -2,6 +2,8 @@
 
 pub module
 
+import ./meaning { Instant, is_known, is_too_close, squared_distance, stays_clear }
+import ./proofs/stretches { describes, legs_give_distance, minimum_decides, stretch_is_known }
 import ./separation { Minimum, Separation }
 import ./timeline { Stretch, Tick, line_up }
 import ./tracks
@@ -42,7 +44,7 @@ pub fn compare(first: Track, second: Track) -> Report {
   var spells = List<Spell>()
   var closest: Minimum? = none
   for stretch in times.known {
-    apart = Separation(first.leg(stretch.first_leg), second.leg(stretch.second_leg))
+    apart = separation_in(first, second, stretch)
     minimum = apart.minimum(stretch.start, stretch.end)
     if minimum.squared.compare_with(reach(first, second)) <= 0 {
       (start, end) = apart.time_within(reach(first, second), stretch.start, stretch.end)
@@ -84,7 +86,13 @@ fn encounter(spell: Spell) -> Encounter {
 // Returns true if the two are known to stay clear for all the time that they share. Touching isn't
 // clear, and nor is a gap.
 pub fn is_clear(first: Track, second: Track) -> Bool {
+  claim result == stays_clear(first, second)
+
   times = line_up(first, second)
+  prove if not times.unknown.is_empty() {
+    times.unknown[0].is_gap(first, second) and not stays_clear(first, second)
+  }
+
   times.unknown.is_empty() and not times.known.any(stretch => meets_in(first, second, stretch))
 }
 
@@ -93,7 +101,26 @@ pub fn is_clear(first: Track, second: Track) -> Bool {
 // that it tries would move a sample outside the range of a Duration.
 pub fn first_clear_delay(track: Track, others: [Track], candidates: [Duration]) -> Duration?
     fails TrackError {
-  for delay in candidates.sorted() {
+  claim if succeeds and result is some(delay) {
+    candidates.has(delay)
+      and track.delayed(delay) returns delayed
+      and every other in others { stays_clear(delayed, other) }
+  }
+
+  claim if succeeds {
+    every candidate in candidates {
+      (result is some(delay) and delay <= candidate) or is_blocked(track, others, candidate)
+    }
+  }
+
+  claim if fails {
+    any candidate in candidates { track.delayed(candidate) fails _ }
+  }
+
+  in_order = candidates.sorted()
+  for index, delay in in_order {
+    invariant every earlier in in_order[..index] { is_blocked(track, others, earlier) }
+
     delayed = track.delayed(delay)
     if others.all(other => is_clear(delayed, other)) { return delay }
   }
@@ -102,9 +129,45 @@ pub fn first_clear_delay(track: Track, others: [Track], candidates: [Duration]) 
 }
 
 fn meets_in(first: Track, second: Track, stretch: Stretch) -> Bool {
+  proved require stretch.fits(first, second)
+  claim result == any time: Instant {
+    time.is_in(stretch.start, stretch.end) and is_too_close(first, second, time)
+  }
+
+  apart = separation_in(first, second, stretch)
+  minimum = apart.minimum(stretch.start, stretch.end)
+  proof minimum_decides(
+    first,
+    second,
+    stretch,
+    apart,
+    minimum,
+    first.radius.units + second.radius.units,
+  )
+  minimum.squared.compare_with(reach(first, second)) <= 0
+}
+
+fn separation_in(first: Track, second: Track, stretch: Stretch) -> Separation {
+  proved require stretch.fits(first, second)
+  claim describes(result, first, second, stretch)
+
   apart = Separation(first.leg(stretch.first_leg), second.leg(stretch.second_leg))
-  apart.minimum(stretch.start, stretch.end).squared.compare_with(reach(first, second)) <= 0
+  prove every time: Instant {
+    if time.is_in(stretch.start, stretch.end) {
+      is_known(first, second, time)
+        and apart.value(time).equals(squared_distance(first, second, time))
+    }
+  } by {
+    legs_give_distance(first, second, stretch, apart.value(time), time)
+    stretch_is_known(first, second, stretch, time)
+  }
+
+  apart
 }
 
 // The distance at which the two touch, in a Length's units.
 fn reach(first: Track, second: Track) -> Int { first.radius.units + second.radius.units }
+
+spec fn is_blocked(track: Track, others: [Track], delay: Duration) -> Bool {
+  track.delayed(delay) returns delayed and any other in others { not stays_clear(delayed, other) }
+}

@@ -1,8 +1,10 @@
 // Solves each known stretch, and joins the answers into encounters and a closest approach.
 
-import ./meaning { Instant, is_known, is_too_close, squared_distance }
+part proofs/findings
+
+import ./meaning { Instant, is_known, is_too_close, square, squared_distance }
 import ./proofs/stretches { describes, legs_give_distance, minimum_decides, stretch_is_known }
-import ./separation { Minimum, Separation }
+import ./separation { Minimum, Separation, is_transitive }
 import ./timeline { Stretch, Tick }
 import ./tracks { Track }
 
@@ -13,13 +15,70 @@ internal data Findings { spells: List<Spell>, closest: Minimum? }
 
 // Stretches have to be added in order of time.
 internal fn Findings.add(edit self, first: Track, second: Track, stretch: Stretch) {
-  proved require stretch.fits(first, second)
+  proved require stretch.fits(first, second), @are_true(first, second), @end_by(stretch.start)
+  claim @are_true(first, second) and @end_by(stretch.end)
+  claim every time: Instant {
+    if (old self).account_for(first, second, time) or time.is_in(stretch.start, stretch.end) {
+      @account_for(first, second, time)
+    }
+  }
 
   apart = separation_in(first, second, stretch)
   minimum = apart.minimum(stretch.start, stretch.end)
+  proof minimum_decides(
+    first,
+    second,
+    stretch,
+    apart,
+    minimum,
+    first.radius.units + second.radius.units,
+  )
+  proof minimum_is_true(first, second, stretch, apart, minimum)
   if minimum.squared.compare_with(reach(first, second)) <= 0 {
+    proof is_transitive(
+      apart.value(apart.least_at(stretch.start, stretch.end)),
+      minimum.squared.value(),
+      square(reach(first, second)),
+    )
     (start, end) = apart.time_within(reach(first, second), stretch.start, stretch.end)
-    add_or_extend(edit @spells, Spell { start, end, closest: minimum })
+    proof near_is_too_close(first, second, stretch, apart)
+    prove every tick in start..end { is_close_during(first, second, tick) }
+    prove every time: Instant {
+      if time.is_in(stretch.start, stretch.end) and is_too_close(first, second, time) {
+        time.is_in(start, end)
+      }
+    }
+
+    spell = Spell { start, end, closest: minimum }
+    prove spell.is_true(first, second)
+    proof joining_keeps_truth(first, second, @spells, spell)
+    add_or_extend(edit @spells, spell)
+  }
+
+  prove every time: Instant {
+    if @closest is some(so_far) {
+      (if is_below(first, second, so_far, time)
+          and minimum.squared.value().is_at_most(so_far.squared.value()) {
+        is_below(first, second, minimum, time)
+      })
+        and (if is_below(first, second, minimum, time)
+            and so_far.squared.value().is_at_most(minimum.squared.value()) {
+              is_below(first, second, so_far, time)
+            })
+    }
+  } by {
+    if @closest is some(so_far) {
+      is_transitive(
+        minimum.squared.value(),
+        so_far.squared.value(),
+        squared_distance(first, second, time),
+      )
+      is_transitive(
+        so_far.squared.value(),
+        minimum.squared.value(),
+        squared_distance(first, second, time),
+      )
+    }
   }
 
   if is_new_closest(minimum, @closest) { @closest = minimum }
@@ -27,6 +86,8 @@ internal fn Findings.add(edit self, first: Track, second: Track, stretch: Stretc
 
 // An encounter that spans samples is found a stretch at a time, and each part touches the last.
 fn add_or_extend(edit spells: List<Spell>, take part: Spell) {
+  claim spells == joined(old spells, old part)
+
   if edit spells.last() is some(latest) and latest.end == part.start {
     latest.end = part.end
     if part.closest.squared.is_less_than(latest.closest.squared) { latest.closest = part.closest }
@@ -78,3 +139,54 @@ fn separation_in(first: Track, second: Track, stretch: Stretch) -> Separation {
 
 // The distance at which the two touch, in a Length's units.
 fn reach(first: Track, second: Track) -> Int { first.radius.units + second.radius.units }
+
+// The claims above are written in terms of these definitions.
+
+internal spec fn Findings.are_true(self, first: Track, second: Track) -> Bool {
+  are_true_spells(first, second, @spells)
+    and if @closest is some(minimum) { is_reached(first, second, minimum) } else { true }
+}
+
+internal spec fn Findings.end_by(self, tick: Int) -> Bool {
+  @spells.is_empty() or @spells[@spells.size - 1].end <= tick
+}
+
+internal spec fn Findings.account_for(self, first: Track, second: Track, time: Instant) -> Bool {
+  (not is_too_close(first, second, time) or has_spell(@spells, time))
+    and @closest is some(minimum)
+    and is_below(first, second, minimum, time)
+}
+
+spec fn are_true_spells(first: Track, second: Track, spells: [Spell]) -> Bool {
+  (every spell in spells { spell.is_true(first, second) })
+    and every i in 1..spells.size { spells[i - 1].end < spells[i].start }
+}
+
+spec fn Spell.is_true(self, first: Track, second: Track) -> Bool {
+  @start <= @closest.time <= @end
+    and is_reached(first, second, @closest)
+    and @closest.squared.value().is_at_most(square(first.radius.units + second.radius.units))
+    and every tick in @start..@end { is_close_during(first, second, tick) }
+}
+
+spec fn has_spell(spells: [Spell], time: Instant) -> Bool {
+  any spell in spells { time.is_in(spell.start, spell.end) }
+}
+
+spec fn is_below(first: Track, second: Track, minimum: Minimum, time: Instant) -> Bool {
+  minimum.squared.value().is_at_most(squared_distance(first, second, time))
+}
+
+internal spec fn is_reached(first: Track, second: Track, minimum: Minimum) -> Bool {
+  any time: Instant {
+    time.tick == minimum.time
+      and is_known(first, second, time)
+      and minimum.squared.value().equals(squared_distance(first, second, time))
+  }
+}
+
+internal spec fn is_close_during(first: Track, second: Track, tick: Int) -> Bool {
+  any time: Instant {
+    time.is_in(tick, tick + 1) and is_too_close(first, second, time)
+  }
+}

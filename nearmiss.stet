@@ -2,10 +2,12 @@
 
 pub module
 
-import ./findings { Findings, Spell, meets_in }
-import ./meaning { stays_clear }
-import ./separation { Minimum }
-import ./timeline { line_up }
+import ./findings { Findings, Spell, is_close_during, is_reached, meets_in }
+import ./meaning {
+  Instant, is_known, is_too_close, is_unknown, is_within, square, squared_distance, stays_clear,
+}
+import ./separation { Minimum, is_transitive }
+import ./timeline { has_span, has_stretch, line_up }
 import ./tracks
 
 pub type Length = tracks.Length
@@ -37,22 +39,72 @@ pub data Report {
 
 // Compares two tracks over all the time that they share. Their order makes no difference.
 pub fn compare(first: Track, second: Track) -> Report {
+  // No encounter is missed, invented or split.
+  claim every time: Instant {
+    if is_too_close(first, second, time) {
+      any listed in result.encounters { time.is_in(listed.start.micros(), listed.end.micros()) }
+    }
+  }
+
+  claim every listed in result.encounters { listed.happens(first, second) }
+  claim every i in 1..result.encounters.size {
+    result.encounters[i - 1].end < result.encounters[i].start
+  }
+
+  // The unknown spans hold the gaps, and nothing else.
+  claim every time: Instant {
+    if is_unknown(first, second, time) { has_span(result.unknown, time) }
+  }
+
+  claim every span in result.unknown { span.is_gap(first, second) }
+
+  // The closest approach happens, and nothing that's known is closer by a whole millionth.
+  claim if result.closest is some(least) { least.happens(first, second) }
+  claim every time: Instant {
+    if is_known(first, second, time) {
+      result.closest is some(least) and not is_within(first, second, time, least.distance.units - 1)
+    }
+  }
+
   times = line_up(first, second)
   var found = Findings { spells: [], closest: none }
-  for stretch in times.known { found.add(first, second, stretch) }
+  for index, stretch in times.known {
+    invariant found.are_true(first, second)
+    invariant every later in index..times.known.size { found.end_by(times.known[later].start) }
+    invariant every time: Instant {
+      if has_stretch(times.known[..index], time) { found.account_for(first, second, time) }
+    }
 
-  Report {
-    closest: found.closest.map(approach),
-    encounters: found.spells.map(encounter),
-    unknown: times.unknown,
+    found.add(first, second, stretch)
   }
+
+  prove every time: Instant {
+    if is_known(first, second, time) { found.account_for(first, second, time) }
+  }
+
+  closest = found.closest.map(approach)
+  proof if found.closest is some(exact) and closest is some(rounded) {
+    rounding_keeps_approach(first, second, exact, rounded)
+  }
+
+  encounters = found.spells.map(encounter)
+  prove every i, listed in encounters { listed.happens(first, second) } by {
+    rounding_keeps_approach(first, second, found.spells[i].closest, listed.closest)
+  }
+
+  Report { closest, encounters, unknown: times.unknown }
 }
 
 fn approach(minimum: Minimum) -> Approach {
+  claim rounds(minimum, result)
+
   Approach { time: minimum.time * 1us, distance: Length.units(minimum.squared.root()) }
 }
 
 fn encounter(spell: Spell) -> Encounter {
+  claim result.start.micros() == spell.start and result.end.micros() == spell.end
+  claim rounds(spell.closest, result.closest)
+
   Encounter { start: spell.start * 1us, end: spell.end * 1us, closest: approach(spell.closest) }
 }
 
@@ -103,4 +155,59 @@ pub fn first_clear_delay(track: Track, others: [Track], candidates: [Duration]) 
 
 spec fn is_blocked(track: Track, others: [Track], delay: Duration) -> Bool {
   track.delayed(delay) returns delayed and any other in others { not stays_clear(delayed, other) }
+}
+
+// In the microsecond that's given, the two are known to be that far apart, once it's rounded up.
+spec fn Approach.happens(self, first: Track, second: Track) -> Bool {
+  any time: Instant {
+    time.tick == @time.micros()
+      and is_known(first, second, time)
+      and is_within(first, second, time, @distance.units)
+      and not is_within(first, second, time, @distance.units - 1)
+  }
+}
+
+// The two are too close at its closest approach, and in every microsecond from its start to its
+// end.
+spec fn Encounter.happens(self, first: Track, second: Track) -> Bool {
+  @start <= @closest.time <= @end
+    and @closest.happens(first, second)
+    and @closest.distance.units <= first.radius.units + second.radius.units
+    and every tick in @start.micros()..@end.micros() { is_close_during(first, second, tick) }
+}
+
+spec fn rounds(minimum: Minimum, rounded: Approach) -> Bool {
+  distance = rounded.distance.units
+  rounded.time.micros() == minimum.time
+    and distance >= 0
+    and minimum.squared.value().is_at_most(square(distance))
+    and (distance == 0 or not minimum.squared.value().is_at_most(square(distance - 1)))
+}
+
+proof fn rounding_keeps_approach(first: Track, second: Track, minimum: Minimum, rounded: Approach) {
+  require rounds(minimum, rounded), is_reached(first, second, minimum)
+
+  spec value = minimum.squared.value()
+  spec distance = rounded.distance.units
+  spec reach = first.radius.units + second.radius.units
+  claim rounded.happens(first, second)
+  claim if value.is_at_most(square(reach)) { distance <= reach }
+  claim every time: Instant {
+    if value.is_at_most(squared_distance(first, second, time)) {
+      not is_within(first, second, time, distance - 1)
+    }
+  } by {
+    is_transitive(value, squared_distance(first, second, time), square(distance - 1))
+  }
+
+  prove every time: Instant {
+    if value.equals(squared_distance(first, second, time)) {
+      is_within(first, second, time, distance) and not is_within(first, second, time, distance - 1)
+    }
+  } by {
+    is_transitive(squared_distance(first, second, time), value, square(distance))
+    is_transitive(value, squared_distance(first, second, time), square(distance - 1))
+  }
+
+  is_transitive(value, square(reach), square(distance - 1))
 }

@@ -123,8 +123,7 @@ internal fn Squared.root(self) -> Int {
 
   rounded = @numerator.div_rounded(@denominator, :ceiling) else panic("the denominator is positive")
   whole = rounded.to_i128() else panic("coordinates are limited")
-  if whole > i128(max_distance) * max_distance { panic("coordinates are limited") }
-  first_where(0, max_distance, distance => i128(distance) * distance >= whole)
+  square_root_up(whole)
 }
 
 // Returns -1, 0 or 1 as the distance is less than, equal to or more than `distance`.
@@ -149,45 +148,77 @@ internal fn Separation.time_within(self, reach: Int, start: Tick, end: Tick) -> 
     far_after_exit(self, reach, end, result.1, time)
   }
 
+  claim if @value(@least_at(start, end)).is_at_most(square(reach)) {
+    every tick in result.0..result.1 { @is_near_during(reach, tick) }
+  } by {
+    prove every tick in result.0..result.1 { @is_near_during(reach, tick) } by {
+      near_throughout(self, reach, result.0, result.1, @least_at(start, end), tick)
+    }
+  }
+
   entry = if @at(start).compare_with(reach) <= 0 {
     start
   } else {
-    first_where(start + 1, end + 1, time => not @is_yet_to_enter(reach, time)) - 1
+    @first_tick_past(:entry, reach, start + 1, end + 1) - 1
   }
 
   exit = if @at(end).compare_with(reach) <= 0 {
     end
   } else {
-    first_where(entry, end, time => @has_left(reach, time))
+    @first_tick_past(:exit, reach, entry, end)
   }
 
   (entry, exit)
 }
 
-fn Separation.is_yet_to_enter(self, reach: Int, time: Tick) -> Bool {
-  @trend(time) <= 0 and @at(time).compare_with(reach) >= 0
+// The moments at which the two come within reach, and are last within it.
+type Edge = entry | exit
+
+// A tick that's exactly on the entry isn't past it, and one that's exactly on the exit is.
+fn Separation.is_past(self, edge: Edge, reach: Int, time: Tick) -> Bool {
+  claim result == @lies_past(edge, reach, time)
+
+  is_inside = @at(time).compare_with(reach) < 0
+  match edge {
+    :entry => is_inside or @trend(time) > 0
+    :exit => not is_inside and @trend(time) >= 0
+  }
 }
 
-fn Separation.has_left(self, reach: Int, time: Tick) -> Bool {
-  @trend(time) >= 0 and @at(time).compare_with(reach) >= 0
-}
-
-// Returns `end` if no number before it passes. Once one passes, all the larger ones must.
-fn first_where(start: Int, end: Int, passes: fn(Int) -> Bool) -> Int {
+// Returns `end` if no tick before it is past the edge.
+fn Separation.first_tick_past(self, edge: Edge, reach: Int, start: Int, end: Int) -> Int {
   require start <= end
   claim start <= result <= end
-  claim result == end or passes(result)
-  claim result == start or not passes(result - 1)
+  claim result == end or @lies_past(edge, reach, result)
+  claim result == start or not @lies_past(edge, reach, result - 1)
 
   var low = start, high = end
   while low < high {
     invariant start <= low <= high <= end
-    invariant high == end or passes(high)
-    invariant low == start or not passes(low - 1)
+    invariant high == end or @lies_past(edge, reach, high)
+    invariant low == start or not @lies_past(edge, reach, low - 1)
     decreases high - low
 
     middle = low + (high - low) / 2
-    if passes(middle) { high = middle } else { low = middle + 1 }
+    if @is_past(edge, reach, middle) { high = middle } else { low = middle + 1 }
+  }
+
+  low
+}
+
+fn square_root_up(n: i128) -> Int {
+  require n <= i128(max_distance) * max_distance
+  claim result >= 0 and n <= result * result
+  claim result == 0 or (result - 1) * (result - 1) < n
+
+  var low = 0, high = max_distance
+  while low < high {
+    invariant 0 <= low <= high <= max_distance and n <= high * high
+    invariant low == 0 or (low - 1) * (low - 1) < n
+    decreases high - low
+
+    middle = low + (high - low) / 2
+    if i128(middle) * middle >= n { high = middle } else { low = middle + 1 }
   }
 
   low
@@ -209,6 +240,21 @@ internal spec fn Separation.value(self, time: Instant) -> Fraction {
 }
 
 spec fn Separation.slope(self, tick: Int) -> Int { @a.value() * tick + @b.value() }
+
+spec fn Separation.lies_past(self, edge: Edge, reach: Int, tick: Int) -> Bool {
+  is_inside = not square(reach).is_at_most(@value(instant(tick)))
+  match edge {
+    :entry => is_inside or @slope(tick) > 0
+    :exit => not is_inside and @slope(tick) >= 0
+  }
+}
+
+// The two are within reach at some instant of the microsecond that starts at `tick`.
+internal spec fn Separation.is_near_during(self, reach: Int, tick: Int) -> Bool {
+  any time: Instant {
+    time.is_in(tick, tick + 1) and @value(time).is_at_most(square(reach))
+  }
+}
 
 // The exact instant of the closest approach.
 internal spec fn Separation.least_at(self, start: Int, end: Int) -> Instant {

@@ -187,3 +187,54 @@ proof fn rise_is_positive(a: Int, slope: Int, step: Int, d: Int) {
 
   scaled_square(step, a)
 }
+
+spec fn is_near(apart: Separation, reach: Int, time: Instant) -> Bool {
+  apart.value(time).is_at_most(square(reach))
+}
+
+// If the distance doesn't fall from a tick toward a near instant, that tick is near too.
+proof fn near_downhill(apart: Separation, reach: Int, tick: Int, time: Instant) {
+  claim if is_near(apart, reach, time)
+      and ((apart.slope(tick) >= 0 and time.is_from(tick))
+        or (apart.slope(tick) <= 0 and time.is_by(tick))) {
+    is_near(apart, reach, instant(tick))
+  }
+
+  around(apart, tick, time)
+  is_transitive(apart.value(instant(tick)), apart.value(time), square(reach))
+}
+
+// Each microsecond from entry to exit holds the closest instant, or has an end that's near.
+proof fn near_throughout(
+  apart: Separation,
+  reach: Int,
+  entry: Int,
+  exit: Int,
+  least: Instant,
+  tick: Int,
+) {
+  require entry <= tick < exit, is_near(apart, reach, least)
+  require is_near(apart, reach, instant(entry))
+    or is_near(apart, reach, instant(entry + 1))
+    or apart.slope(entry + 1) > 0
+  require is_near(apart, reach, instant(exit))
+    or is_near(apart, reach, instant(exit - 1))
+    or apart.slope(exit - 1) < 0
+  claim apart.is_near_during(reach, tick)
+
+  if least.tick > tick {
+    near_downhill(apart, reach, entry + 1, least)
+    near_downhill(apart, reach, tick + 1, least)
+    near_downhill(apart, reach, tick + 1, instant(entry))
+    near_downhill(apart, reach, tick + 1, instant(entry + 1))
+    prove is_near(apart, reach, instant(tick + 1))
+  } else if least.tick < tick {
+    near_downhill(apart, reach, exit - 1, least)
+    near_downhill(apart, reach, tick, least)
+    near_downhill(apart, reach, tick, instant(exit))
+    near_downhill(apart, reach, tick, instant(exit - 1))
+    prove is_near(apart, reach, instant(tick))
+  } else {
+    prove least.is_in(tick, tick + 1)
+  }
+}

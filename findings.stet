@@ -43,14 +43,8 @@ internal fn Findings.add(edit self, first: Track, second: Track, stretch: Stretc
     (start, end) = apart.time_within(reach(first, second), stretch.start, stretch.end)
     proof near_is_too_close(first, second, stretch, apart)
     prove every tick in start..end { is_close_during(first, second, tick) }
-    prove every time: Instant {
-      if time.is_in(stretch.start, stretch.end) and is_too_close(first, second, time) {
-        time.is_in(start, end)
-      }
-    }
 
     spell = Spell { start, end, closest: minimum }
-    prove spell.is_true(first, second)
     proof joining_keeps_truth(first, second, @spells, spell)
     add_or_extend(edit @spells, spell)
   }
@@ -65,19 +59,6 @@ internal fn Findings.add(edit self, first: Track, second: Track, stretch: Stretc
             and so_far.squared.value().is_at_most(minimum.squared.value()) {
               is_below(first, second, so_far, time)
             })
-    }
-  } by {
-    if @closest is some(so_far) {
-      is_transitive(
-        minimum.squared.value(),
-        so_far.squared.value(),
-        squared_distance(first, second, time),
-      )
-      is_transitive(
-        so_far.squared.value(),
-        minimum.squared.value(),
-        squared_distance(first, second, time),
-      )
     }
   }
 

@@ -70,16 +70,11 @@ pub fn compare(first: Track, second: Track) -> Report {
   var found = Findings { spells: [], closest: none }
   for index, stretch in times.known {
     invariant found.are_true(first, second)
-    invariant every later in index..times.known.size { found.end_by(times.known[later].start) }
     invariant every time: Instant {
       if has_stretch(times.known[..index], time) { found.account_for(first, second, time) }
     }
 
     found.add(first, second, stretch)
-  }
-
-  prove every time: Instant {
-    if is_known(first, second, time) { found.account_for(first, second, time) }
   }
 
   closest = found.closest.map(approach)
@@ -114,9 +109,6 @@ pub fn is_clear(first: Track, second: Track) -> Bool {
   claim result == stays_clear(first, second)
 
   times = line_up(first, second)
-  prove if not times.unknown.is_empty() {
-    times.unknown[0].is_gap(first, second) and not stays_clear(first, second)
-  }
 
   times.unknown.is_empty() and not times.known.any(stretch => meets_in(first, second, stretch))
 }
@@ -142,10 +134,7 @@ pub fn first_clear_delay(track: Track, others: [Track], candidates: [Duration]) 
     any candidate in candidates { track.delayed(candidate) fails _ }
   }
 
-  in_order = candidates.sorted()
-  for index, delay in in_order {
-    invariant every earlier in in_order[..index] { is_blocked(track, others, earlier) }
-
+  for delay in candidates.sorted() {
     delayed = track.delayed(delay)
     if others.all(other => is_clear(delayed, other)) { return delay }
   }
@@ -196,8 +185,6 @@ proof fn rounding_keeps_approach(first: Track, second: Track, minimum: Minimum, 
     if value.is_at_most(squared_distance(first, second, time)) {
       not is_within(first, second, time, distance - 1)
     }
-  } by {
-    is_transitive(value, squared_distance(first, second, time), square(distance - 1))
   }
 
   prove every time: Instant {
@@ -205,9 +192,6 @@ proof fn rounding_keeps_approach(first: Track, second: Track, minimum: Minimum, 
       is_within(first, second, time, distance) and not is_within(first, second, time, distance - 1)
     }
   } by {
-    is_transitive(squared_distance(first, second, time), value, square(distance))
     is_transitive(value, squared_distance(first, second, time), square(distance - 1))
   }
-
-  is_transitive(value, square(reach), square(distance - 1))
 }

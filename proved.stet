@@ -19,11 +19,8 @@ pub proof fn clear_things_never_touch(first: Track, second: Track, time: Instant
       and not is_within(first, second, time, first.radius.units + second.radius.units)
   }
 
-  if is_shared(first, second, time) {
-    prove if stays_clear(first, second) {
-      not is_unknown(first, second, time) and not is_too_close(first, second, time)
-    }
-  } else {
+  // Outside the shared time, both stand where they are at its nearer edge.
+  if not is_shared(first, second, time) {
     earliest = min(first_tick(first), first_tick(second))
     edge = if time.is_from(earliest) { max(last_tick(first), last_tick(second)) } else { earliest }
     stands_still(first, time, edge)
@@ -34,15 +31,12 @@ pub proof fn clear_things_never_touch(first: Track, second: Track, time: Instant
       place_at(second, time),
       place_at(second, instant(edge)),
     )
-    unfold squared_distance(first, second, time)
-    unfold squared_distance(first, second, instant(edge))
     is_transitive(
       squared_distance(first, second, instant(edge)),
       squared_distance(first, second, time),
       square(first.radius.units + second.radius.units),
     )
     prove is_known(first, second, instant(edge))
-    prove if stays_clear(first, second) { not is_too_close(first, second, instant(edge)) }
   }
 }
 
@@ -51,14 +45,7 @@ proof fn stands_still(track: Track, time: Instant, edge: Int) {
   claim is_same_place(place_at(track, time), place_at(track, instant(edge)))
   claim not is_in_gap(track, time) and not is_in_gap(track, instant(edge))
 
-  if time.tick < edge {
-    prove reached(track, time.tick) == 0
-    prove reached(track, edge) == if edge == first_tick(track) { 1 } else { 0 }
-    prove is_exactly(place_at(track, instant(edge)), track.samples[0])
-  } else {
-    prove reached(track, time.tick) == track.samples.size
-    prove reached(track, edge) == track.samples.size
-  }
+  if time.tick < edge { prove reached(track, time.tick) == 0 }
 }
 
 pub proof fn being_clear_is_mutual(first: Track, second: Track) {
@@ -67,22 +54,5 @@ pub proof fn being_clear_is_mutual(first: Track, second: Track) {
   prove every time: Instant {
     is_unknown(first, second, time) == is_unknown(second, first, time)
       and is_too_close(first, second, time) == is_too_close(second, first, time)
-  } by {
-    distance_is_mutual(first, second, time)
   }
-}
-
-proof fn distance_is_mutual(first: Track, second: Track, time: Instant) {
-  claim squared_distance(first, second, time) == squared_distance(second, first, time)
-
-  unfold squared_distance(first, second, time)
-  unfold squared_distance(second, first, time)
-  between_is_mutual(place_at(first, time), place_at(second, time))
-}
-
-proof fn between_is_mutual(p: Place, q: Place) {
-  claim squared_between(p, q) == squared_between(q, p)
-
-  unfold squared_between(p, q)
-  unfold squared_between(q, p)
 }

@@ -195,8 +195,6 @@ fn Separation.first_tick_past(self, edge: Edge, reach: Int, start: Int, end: Int
   var low = start, high = end
   while low < high {
     invariant start <= low <= high <= end
-    invariant high == end or @lies_past(edge, reach, high)
-    invariant low == start or not @lies_past(edge, reach, low - 1)
     decreases high - low
 
     middle = low + (high - low) / 2
@@ -213,8 +211,6 @@ fn square_root_up(n: i128) -> Int {
 
   var low = 0, high = max_distance
   while low < high {
-    invariant 0 <= low <= high <= max_distance and n <= high * high
-    invariant low == 0 or (low - 1) * (low - 1) < n
     decreases high - low
 
     middle = low + (high - low) / 2

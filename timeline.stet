@@ -30,8 +30,9 @@ internal fn line_up(first: Track, second: Track) -> Timeline {
   var start: Tick = shared.start.micros()
   var first_leg = leg_number_at(first, start), second_leg = leg_number_at(second, start)
   loop {
-    invariant shared.start.micros() <= start <= last
     invariant first_leg == reached(first, start) and second_leg == reached(second, start)
+
+    // All the shared time before `start` has been filed.
     invariant timeline.is_right_before(first, second, start)
     decreases last - start
 
@@ -56,34 +57,18 @@ fn Timeline.add(edit self, first: Track, second: Track, piece: Stretch) {
   proof piece_is_uniform(first, second, piece)
   Stretch { start, end, first_leg, second_leg } = piece
   gap = Span { start: start * 1us, end: end * 1us }
-  prove gap.start.micros() == start and gap.end.micros() == end
-  spec spans = @unknown
-  proof pushing_keeps_spans(@unknown, gap)
   if not first.is_gap(first.leg(first_leg)) and not second.is_gap(second.leg(second_leg)) {
-    prove piece.fits(first, second)
-    proof pushing_keeps_stretches(@known, piece)
     @known.push(piece)
-    prove every time: Instant {
-      if time.is_in(start, end) { has_stretch(@known, time) }
-    }
   } else if is_known_at(first, first_leg, start) and is_known_at(second, second_leg, start) {
     // A sample is still a known position when a gap follows it.
     prove Stretch { ..piece, end: start }.fits(first, second)
-    proof pushing_keeps_stretches(@known, Stretch { ..piece, end: start })
     @known.push(Stretch { ..piece, end: start })
-    prove if start < end { gap.is_gap(first, second) }
     if start < end { @unknown.push(gap) }
   } else if edit @unknown.last() is some(open) {
     // The gap that this starts in was already open in the previous piece.
     prove gap.is_gap(first, second)
-    prove is_unknown(first, second, instant(start))
     open.end = gap.end
-    prove open.is_gap(first, second)
-    prove every time: Instant {
-      if has_span(spans, time) or time.is_in(start, end) { has_span(@unknown, time) }
-    }
   } else {
-    prove gap.is_gap(first, second)
     @unknown.push(gap)
   }
 }

@@ -88,10 +88,6 @@ pub fn Track.new(
 
   // Sorting would hide a mistake, and two samples with one time would be a jump with no path.
   for index in 1..samples.size {
-    invariant every later in 0..index {
-      every earlier in 0..later { samples[earlier].time < samples[later].time }
-    }
-
     if samples[index].time <= samples[index - 1].time { fail :out_of_order(index) }
   }
 
@@ -112,9 +108,6 @@ pub fn Track.delayed(self, delay: Duration) -> Track fails TrackError {
 
   var samples = List<Sample>()
   for index, sample in @samples {
-    invariant samples.size == index
-    invariant every i in 0..index { is_shifted(@samples[i], delay, samples[i]) }
-
     // Adding the Durations themselves would clamp, and change the motion.
     time = Duration.checked_from_micros(sample.time.micros() + delay.micros())
       else fail :time_out_of_range(index)

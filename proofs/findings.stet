@@ -18,8 +18,6 @@ proof fn joining_keeps_truth(first: Track, second: Track, spells: [Spell], next:
   claim every time: Instant {
     if has_spell(spells, time) or time.is_in(next.start, next.end) { has_spell(after, time) }
   }
-
-  prove after[after.size - 1].is_true(first, second)
 }
 
 proof fn minimum_is_true(
@@ -46,9 +44,6 @@ proof fn minimum_is_true(
   } by {
     is_transitive(value, apart.value(time), squared_distance(first, second, time))
   }
-
-  is_transitive(squared_distance(first, second, least), apart.value(least), value)
-  is_transitive(value, apart.value(least), squared_distance(first, second, least))
 }
 
 proof fn near_is_too_close(first: Track, second: Track, stretch: Stretch, apart: Separation) {

@@ -59,9 +59,6 @@ proof fn expands(first: Leg, second: Leg, apart: Separation, time: Instant) {
   q = place_on(second, time)
   n = time.tick * time.parts + time.part
   d = time.parts
-  prove p.x * q.parts - q.x * p.parts == (base.x * d + rate.x * n) * d
-  prove p.y * q.parts - q.y * p.parts == (base.y * d + rate.y * n) * d
-  prove p.z * q.parts - q.z * p.parts == (base.z * d + rate.z * n) * d
   squares_expand(p, q, base, rate, durations, n, d)
   prove squared_between(p, q).numerator == apart.value(time).numerator * d * d
   prove squared_between(p, q).denominator == apart.value(time).denominator * d * d
@@ -83,16 +80,10 @@ proof fn around(apart: Separation, tick: Int, time: Instant) {
 
   d = time.parts
   rise = 2 * (step * apart.slope(tick)) * d + apart.a.value() * (step * step)
-  prove apart.value(time).numerator == here.numerator * d * d + rise
   prove apart.value(time).numerator * here.denominator
       - here.numerator * apart.value(time).denominator
     == rise * apart.scale.value()
   rise_is_positive(apart.a.value(), apart.slope(tick), step, d)
-  prove if step * apart.slope(tick) >= 0
-      and step != 0
-      and (apart.a.value() > 0 or apart.slope(tick) != 0) {
-    rise > 0
-  }
 }
 
 proof fn least_is_least(apart: Separation, start: Int, end: Int, time: Instant) {
@@ -133,9 +124,7 @@ proof fn far_before_entry(apart: Separation, reach: Int, start: Int, entry: Int,
   }
 
   around(apart, entry, time)
-  around(apart, start, time)
   is_transitive(apart.value(time), square(reach), apart.value(instant(entry)))
-  is_transitive(apart.value(instant(start)), apart.value(time), square(reach))
 }
 
 proof fn far_after_exit(apart: Separation, reach: Int, end: Int, exit: Int, time: Instant) {
@@ -147,9 +136,7 @@ proof fn far_after_exit(apart: Separation, reach: Int, end: Int, exit: Int, time
   }
 
   around(apart, exit, time)
-  around(apart, end, time)
   is_transitive(apart.value(time), square(reach), apart.value(instant(exit)))
-  is_transitive(apart.value(instant(end)), apart.value(time), square(reach))
 }
 
 proof fn squares_expand(
@@ -168,8 +155,6 @@ proof fn squares_expand(
   claim squared_between(p, q).numerator
     == (dot(rate, rate) * n * n + 2 * dot(base, rate) * n * d + dot(base, base) * d * d) * d * d
   claim squared_between(p, q).denominator == durations * durations * d * d * d * d
-
-  unfold squared_between(p, q)
 }
 
 proof fn scaled_square(n: Int, scale: Int) {
@@ -184,8 +169,6 @@ proof fn rise_is_positive(a: Int, slope: Int, step: Int, d: Int) {
   spec rise = 2 * (step * slope) * d + a * (step * step)
   claim if step * slope >= 0 { rise >= 0 }
   claim if step * slope >= 0 and step != 0 and (a > 0 or slope != 0) { rise > 0 }
-
-  scaled_square(step, a)
 }
 
 spec fn is_near(apart: Separation, reach: Int, time: Instant) -> Bool {
@@ -223,18 +206,10 @@ proof fn near_throughout(
   claim apart.is_near_during(reach, tick)
 
   if least.tick > tick {
-    near_downhill(apart, reach, entry + 1, least)
     near_downhill(apart, reach, tick + 1, least)
-    near_downhill(apart, reach, tick + 1, instant(entry))
     near_downhill(apart, reach, tick + 1, instant(entry + 1))
-    prove is_near(apart, reach, instant(tick + 1))
   } else if least.tick < tick {
-    near_downhill(apart, reach, exit - 1, least)
     near_downhill(apart, reach, tick, least)
-    near_downhill(apart, reach, tick, instant(exit))
     near_downhill(apart, reach, tick, instant(exit - 1))
-    prove is_near(apart, reach, instant(tick))
-  } else {
-    prove least.is_in(tick, tick + 1)
   }
 }

@@ -25,43 +25,23 @@ internal fn Findings.add(edit self, first: Track, second: Track, stretch: Stretc
 
   apart = separation_in(first, second, stretch)
   minimum = apart.minimum(stretch.start, stretch.end)
-  proof minimum_decides(
-    first,
-    second,
-    stretch,
-    apart,
-    minimum,
-    first.radius.units + second.radius.units,
-  )
+  proof minimum_decides(first, second, stretch, apart, minimum, reach(first, second))
   proof minimum_is_true(first, second, stretch, apart, minimum)
   if minimum.squared.compare_with(reach(first, second)) <= 0 {
-    proof is_transitive(
-      apart.value(apart.least_at(stretch.start, stretch.end)),
-      minimum.squared.value(),
-      square(reach(first, second)),
-    )
     (start, end) = apart.time_within(reach(first, second), stretch.start, stretch.end)
-    proof near_is_too_close(first, second, stretch, apart)
-    prove every tick in start..end { is_close_during(first, second, tick) }
-
     spell = Spell { start, end, closest: minimum }
-    proof joining_keeps_truth(first, second, @spells, spell)
+    proof {
+      least = apart.value(apart.least_at(stretch.start, stretch.end))
+      is_transitive(least, minimum.squared.value(), square(reach(first, second)))
+      near_is_too_close(first, second, stretch, apart)
+      prove every tick in start..end { is_close_during(first, second, tick) }
+      joining_keeps_truth(first, second, @spells, spell)
+    }
+
     add_or_extend(edit @spells, spell)
   }
 
-  prove every time: Instant {
-    if @closest is some(so_far) {
-      (if is_below(first, second, so_far, time)
-          and minimum.squared.value().is_at_most(so_far.squared.value()) {
-        is_below(first, second, minimum, time)
-      })
-        and (if is_below(first, second, minimum, time)
-            and so_far.squared.value().is_at_most(minimum.squared.value()) {
-              is_below(first, second, so_far, time)
-            })
-    }
-  }
-
+  proof if @closest is some(so_far) { closer_is_below(first, second, minimum, so_far) }
   if is_new_closest(minimum, @closest) { @closest = minimum }
 }
 
@@ -89,14 +69,7 @@ internal fn meets_in(first: Track, second: Track, stretch: Stretch) -> Bool {
 
   apart = separation_in(first, second, stretch)
   minimum = apart.minimum(stretch.start, stretch.end)
-  proof minimum_decides(
-    first,
-    second,
-    stretch,
-    apart,
-    minimum,
-    first.radius.units + second.radius.units,
-  )
+  proof minimum_decides(first, second, stretch, apart, minimum, reach(first, second))
   minimum.squared.compare_with(reach(first, second)) <= 0
 }
 

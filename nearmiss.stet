@@ -2,6 +2,8 @@
 
 pub module
 
+part proofs/nearmiss
+
 import ./findings { Findings, Spell, is_close_during, is_reached, meets_in }
 import ./meaning {
   Instant, is_known, is_too_close, is_unknown, is_within, square, squared_distance, stays_clear,
@@ -109,7 +111,6 @@ pub fn is_clear(first: Track, second: Track) -> Bool {
   claim result == stays_clear(first, second)
 
   times = line_up(first, second)
-
   times.unknown.is_empty() and not times.known.any(stretch => meets_in(first, second, stretch))
 }
 
@@ -142,6 +143,8 @@ pub fn first_clear_delay(track: Track, others: [Track], candidates: [Duration]) 
   none
 }
 
+// The claims above are written in terms of meaning.stet and these definitions.
+
 spec fn is_blocked(track: Track, others: [Track], delay: Duration) -> Bool {
   track.delayed(delay) returns delayed and any other in others { not stays_clear(delayed, other) }
 }
@@ -163,35 +166,4 @@ spec fn Encounter.happens(self, first: Track, second: Track) -> Bool {
     and @closest.happens(first, second)
     and @closest.distance.units <= first.radius.units + second.radius.units
     and every tick in @start.micros()..@end.micros() { is_close_during(first, second, tick) }
-}
-
-spec fn rounds(minimum: Minimum, rounded: Approach) -> Bool {
-  distance = rounded.distance.units
-  rounded.time.micros() == minimum.time
-    and distance >= 0
-    and minimum.squared.value().is_at_most(square(distance))
-    and (distance == 0 or not minimum.squared.value().is_at_most(square(distance - 1)))
-}
-
-proof fn rounding_keeps_approach(first: Track, second: Track, minimum: Minimum, rounded: Approach) {
-  require rounds(minimum, rounded), is_reached(first, second, minimum)
-
-  spec value = minimum.squared.value()
-  spec distance = rounded.distance.units
-  spec reach = first.radius.units + second.radius.units
-  claim rounded.happens(first, second)
-  claim if value.is_at_most(square(reach)) { distance <= reach }
-  claim every time: Instant {
-    if value.is_at_most(squared_distance(first, second, time)) {
-      not is_within(first, second, time, distance - 1)
-    }
-  }
-
-  prove every time: Instant {
-    if value.equals(squared_distance(first, second, time)) {
-      is_within(first, second, time, distance) and not is_within(first, second, time, distance - 1)
-    }
-  } by {
-    is_transitive(value, squared_distance(first, second, time), square(distance - 1))
-  }
 }

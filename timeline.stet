@@ -8,6 +8,7 @@ import ./tracks { Track }
 // A time in microseconds, with the range of a Duration.
 internal type Tick = Int where -(1 << 60) <= it <= 1 << 60
 
+// The time between two moments. An end that falls on a sample may itself be known.
 pub data Span { start: Duration, end: Duration }
 
 // A time in which both positions are known, and each thing stays on one leg. It includes its ends,

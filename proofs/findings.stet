@@ -60,3 +60,13 @@ proof fn near_is_too_close(first: Track, second: Track, stretch: Stretch, apart:
     is_transitive(squared_distance(first, second, time), apart.value(time), limit)
   }
 }
+
+// The closer of two minimums is below every distance that either one is below.
+proof fn closer_is_below(first: Track, second: Track, one: Minimum, other: Minimum) {
+  spec closer = if other.squared.value().is_at_most(one.squared.value()) { other } else { one }
+  claim every time: Instant {
+    if is_below(first, second, one, time) or is_below(first, second, other, time) {
+      is_below(first, second, closer, time)
+    }
+  }
+}

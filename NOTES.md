@@ -17,3 +17,13 @@
    counts as clear.
 6. A suggested delay is known to be clear throughout, and no earlier candidate is.
 7. The two are never known to be closer than their closest approach.
+
+## Other rules
+- Candidate delays may be in any order. The earliest is the smallest, and not the first listed.
+- A gap only matters while the other thing is present. Being parked is never a gap.
+- A sample is a known position even with gaps on both sides, so it can be an encounter of one
+  instant. Unknown spans are joined unless both positions are known where they meet.
+- Two encounters that touch once their times are rounded outward are reported as one.
+- If two approaches are exactly as close, the earlier is reported.
+- If both things are parked at one end, a report stops at the outermost sample of either, though an
+  encounter that's under way there would go on for ever.

@@ -1,2 +1,94 @@
 # nearmiss
-Finds when things that move along timed paths come too close.
+A Stet package that finds when things moving along timed paths come too close, even between
+samples. Use it to check robot schedules or animation plans, and to pick a start delay that keeps a
+new track clear.
+
+Add it to your project with `stet add PATH/TO/THIS/FOLDER local/nearmiss`, and then:
+
+```stet
+import local/nearmiss { Sample, Track, compare, first_clear_delay }
+
+fn main() {
+  // Two robots cross at right angles. Each stands still before it starts and after it arrives.
+  east = Track.new(
+    [Sample(0s, -5, 0), Sample(10s, 5, 0)],
+    radius: 0.5,
+    max_gap: 10s,
+    before: :parked,
+    after: :parked,
+  )
+
+  north = Track.new(
+    [Sample(0s, 0, -5), Sample(10s, 0, 5)],
+    radius: 0.5,
+    max_gap: 10s,
+    before: :parked,
+    after: :parked,
+  )
+
+  report = compare(east, north)
+  for gap in report.unknown { Console.print("unknown from {gap.start} to {gap.end}") }
+  for encounter in report.encounters {
+    Console.print("too close from {encounter.start} to {encounter.end}")
+  }
+
+  match first_clear_delay(north, [east], [0s, 1s, 2s, 3s]) {
+    some(delay) => Console.print("start {delay} later")
+    none => Console.print("no candidate is known to be clear")
+  }
+}
+```
+```text
+too close from 4.292893s to 5.707107s
+start 2s later
+```
+
+demo/main.stet is a longer example, with a gap in it. Build it with `stet build demo/main.stet -o
+tmp/demo`, and run tmp/demo.
+
+## The calls
+| Call | What it does |
+|-|-|
+| `Sample(time, x, y, z = 0)` | A position at a time. `Sample.from_floats(seconds, x, y, z = 0.0)` rounds floats, and returns none for one that's NaN or out of range. |
+| `Track.new(samples, radius, max_gap, before = :absent, after = :absent)` | Joins samples by straight, steady motion. It fails if there are none, if their times don't strictly increase, or if `max_gap` is negative. |
+| `track.delayed(delay)` | The same motion, started later, or earlier if the delay is negative. It fails if a time would leave the range of a Duration. |
+| `compare(a, b)` | A `Report`, with the `closest` approach, the `encounters` and the `unknown` spans. Each encounter has a `start`, an `end` and its own `closest`. An approach has a `time` and a `distance` between centres. |
+| `is_clear(a, b)` | True if there's no encounter and nothing is unknown. An empty list of encounters doesn't show that by itself. |
+| `first_clear_delay(track, others, candidates)` | The earliest candidate at which `track` is clear of all the others, or none. It fails if a delay that it tries does. |
+
+- **Too close** means no farther apart than the two radii added together, so touching counts.
+- **Gaps.** Between two samples that are more than `max_gap` apart, the position is unknown. No
+  encounter or approach is guessed there, so `closest` only covers the known times. Pass `none` to
+  trust the motion between all samples.
+- **Before and after its samples,** a thing is `:absent` and can't be hit, unless you say that it's
+  `:parked` at that end. Say so for a robot, or a suggested delay may drive through one that's
+  waiting or has finished. Two tracks are compared while both things are present.
+- **Numbers.** Times are Durations from any origin that the tracks share. Lengths are decimals with
+  six places, in any one unit, up to 10¹² either way. `Length.from_float(r, :ceiling)` makes a radius
+  from a float. The arithmetic is exact, and only the answers are rounded: an encounter outward to
+  whole microseconds, an approach's time down, and its distance up to a millionth.
+- **Speed.** The work is linear in the samples that overlap, and a search repeats it for each
+  candidate and each other track. Comparing two tracks of a million samples takes about a second.
+
+## What's proved
+These hold for every call that returns, and at every fraction of a microsecond. meaning.stet defines
+positions, gaps and "too close" for the claims, without using the package's code.
+
+- Every instant at which the two are known to be too close is inside a reported encounter.
+- There are no false alarms. The two really are too close at some point in each microsecond of an
+  encounter, and at its closest approach.
+- Encounters are in order, and never overlap or touch, so an unbroken one is reported once.
+- Every instant in a gap, while both things are present, is in an unknown span. Every instant
+  strictly inside such a span is in a gap.
+- The report's closest approach happens, and no known distance is less, to within the rounding.
+- `is_clear` is true exactly when no instant is too close or unknown, whichever track comes first.
+  Things that it passes never touch, even if they stay parked for ever.
+- A suggested delay is a candidate that's clear of every other track, and no earlier candidate is.
+  If none is suggested, none is clear.
+
+## What's only tested
+Whole reports and delays are compared with a slow model on small random tracks. That's what checks
+that swapping the tracks gives an identical report, that an encounter's own closest approach is its
+least, that ties go to the earliest, and how unknown spans are ordered and joined. Examples check
+`Sample.from_floats`, and a script runs tracks of a million samples. The calls aren't proved never
+to panic, and are tested at the limits of every range.

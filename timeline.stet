@@ -23,6 +23,7 @@ internal fn line_up(first: Track, second: Track) -> Timeline {
   claim are_in_order(result.known)
   claim every time: Instant { result.covers(first, second, time) }
   claim every span in result.unknown { span.is_gap(first, second) }
+  claim terminates
 
   var timeline = Timeline { known: [], unknown: [] }
   shared = shared_time(first, second) else return timeline

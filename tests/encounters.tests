@@ -1,4 +1,4 @@
-import nearmiss { Report, Sample, Span, Track, compare }
+import nearmiss { Approach, Length, Report, Sample, Span, Track, compare }
 import ./helpers { path, post }
 
 fn times(report: Report) -> List<(Duration, Duration)> {
@@ -63,4 +63,14 @@ test "no encounter is guessed from the line across a gap" {
   report = compare(post(1), Track.new([Sample(0s, -9, 0), Sample(5s, 9, 0)], 1, max_gap: 2s))
   expect times(report) == []
   expect report.unknown == [Span { start: 0s, end: 5s }]
+}
+
+test "times are exact at the limits of every range" {
+  far: Length = 1_000_000_000_000
+  long = (1 << 60) * 1us
+  east = path(far, [Sample(-long, -far, far, -far), Sample(long, far, far, -far)])
+  west = path(0, [Sample(-long, far, far, -far), Sample(long, -far, far, -far)])
+  expect times(compare(east, west)) == [(-long / 2, long / 2)]
+  expect compare(east, west).closest == Approach { time: 0s, distance: 0 }
+  expect times(compare(east, east)) == [(-long, long)]
 }

@@ -6,6 +6,7 @@
 import nearmiss { Approach, Coordinate, Encounter, Length, Presence, Radius, Report, Sample, Span }
 import nearmiss { Track, compare, first_clear_delay, is_clear }
 import random
+import ./geometry { geometric_report }
 
 // Samples are 1 to 6 microseconds apart, so every position on a tick is a whole number of 60ths.
 const parts = 60
@@ -164,6 +165,7 @@ test "reports agree with the model, in either order" (seed: u64) {
     expected = model_report(a, b)
     expect compare(a, b) == expected
     expect compare(b, a) == expected
+    expect geometric_report(a, b) == expected
     expect is_clear(a, b) == model_is_clear(a, b)
     expect is_clear(b, a) == is_clear(a, b)
   }
@@ -190,10 +192,10 @@ test "suggested delays agree with the model" (seed: u64) {
 // Generated values lean toward the ends of their ranges, which the small world never reaches.
 data Plan { samples: List<Sample>, radius: Radius, before: Presence, after: Presence }
 
-fn planned_track(plan: Plan) -> Track {
+fn planned_track(plan: Plan, max_gap: Duration? = none) -> Track {
   var samples = (plan.samples + [Sample(0s, 0, 0)]).sorted_by(sample => sample.time)
   samples.dedup_by(sample => sample.time)
-  Track.new(samples, plan.radius, none, plan.before, plan.after)
+  Track.new(samples, plan.radius, max_gap.map(limit => limit.abs()), plan.before, plan.after)
 }
 
 test "answers of any size are symmetric, and agree with each other" (first: Plan, second: Plan) {
@@ -207,5 +209,20 @@ test "answers of any size are symmetric, and agree with each other" (first: Plan
   for encounter in report.encounters {
     expect encounter.start <= encounter.closest.time <= encounter.end
     expect approach.distance <= encounter.closest.distance <= a.radius + b.radius
+  }
+}
+
+test "reports of any size, with gaps, agree with the geometric model" (
+  first: Plan,
+  first_gap: Duration?,
+  second: Plan,
+  second_gap: Duration?,
+) {
+  a = planned_track(first, first_gap)
+  for b in [planned_track(second), planned_track(second, second_gap)] {
+    expected = geometric_report(a, b)
+    expect compare(a, b) == expected
+    expect compare(b, a) == expected
+    expect is_clear(a, b) == (expected.encounters.is_empty() and expected.unknown.is_empty())
   }
 }

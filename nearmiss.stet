@@ -9,7 +9,7 @@ import ./meaning {
   Instant, is_known, is_too_close, is_unknown, is_within, square, squared_distance, stays_clear,
 }
 import ./separation { Minimum, is_transitive }
-import ./timeline { has_span, has_stretch, line_up }
+import ./timeline { are_separate, has_span, has_stretch, line_up }
 import ./tracks
 
 pub type Length = tracks.Length
@@ -53,12 +53,13 @@ pub fn compare(first: Track, second: Track) -> Report {
     result.encounters[i - 1].end < result.encounters[i].start
   }
 
-  // The unknown spans hold the gaps, and nothing else.
+  // The unknown spans hold the gaps and nothing else, in order, with none repeated or split.
   claim every time: Instant {
     if is_unknown(first, second, time) { has_span(result.unknown, time) }
   }
 
   claim every span in result.unknown { span.is_gap(first, second) }
+  claim are_separate(first, second, result.unknown)
 
   // The closest approach happens, and nothing that's known is closer by a whole millionth.
   claim if result.closest is some(least) { least.happens(first, second) }

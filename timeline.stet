@@ -23,6 +23,7 @@ internal fn line_up(first: Track, second: Track) -> Timeline {
   claim are_in_order(result.known)
   claim every time: Instant { result.covers(first, second, time) }
   claim every span in result.unknown { span.is_gap(first, second) }
+  claim are_separate(first, second, result.unknown)
   claim terminates
 
   var timeline = Timeline { known: [], unknown: [] }
@@ -172,6 +173,17 @@ internal spec fn Span.is_gap(self, first: Track, second: Track) -> Bool {
     }
 }
 
+// The spans are in order, and two only touch at an instant when both positions are known.
+internal spec fn are_separate(first: Track, second: Track, spans: [Span]) -> Bool {
+  every later in 0..spans.size {
+    every earlier in 0..later {
+      spans[earlier].end < spans[later].start
+        or (spans[earlier].end == spans[later].start
+          and is_known(first, second, instant(spans[later].start.micros())))
+    }
+  }
+}
+
 internal spec fn Timeline.covers(self, first: Track, second: Track, time: Instant) -> Bool {
   (not is_known(first, second, time) or has_stretch(@known, time))
     and (not is_unknown(first, second, time) or has_span(@unknown, time))
@@ -179,6 +191,7 @@ internal spec fn Timeline.covers(self, first: Track, second: Track, time: Instan
 
 spec fn Timeline.is_right_before(self, first: Track, second: Track, tick: Int) -> Bool {
   are_in_order(@known)
+    and are_separate(first, second, @unknown)
     and (every stretch in @known { stretch.fits(first, second) and stretch.end <= tick })
     and (every span in @unknown { span.is_gap(first, second) and span.end.micros() <= tick })
     and (every time: Instant {

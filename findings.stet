@@ -140,7 +140,5 @@ internal spec fn is_reached(first: Track, second: Track, minimum: Minimum) -> Bo
 }
 
 internal spec fn is_close_during(first: Track, second: Track, tick: Int) -> Bool {
-  any time: Instant {
-    time.is_in(tick, tick + 1) and is_too_close(first, second, time)
-  }
+  any time: Instant { time.is_during(tick) and is_too_close(first, second, time) }
 }

@@ -15,6 +15,9 @@ pub spec fn Instant.is_from(self, tick: Int) -> Bool { @tick >= tick }
 pub spec fn Instant.is_by(self, tick: Int) -> Bool { @tick < tick or @is_on(tick) }
 pub spec fn Instant.is_in(self, start: Int, end: Int) -> Bool { @is_from(start) and @is_by(end) }
 
+// The time is strictly between this tick and the next.
+pub spec fn Instant.is_during(self, tick: Int) -> Bool { @tick == tick and @part > 0 }
+
 pub spec fn tick_of(track: Track, index: Int) -> Int {
   require 0 <= index < track.samples.size
 

@@ -160,8 +160,8 @@ spec fn Approach.happens(self, first: Track, second: Track) -> Bool {
   }
 }
 
-// The two are too close at its closest approach, and in every microsecond from its start to its
-// end.
+// The two are too close at its closest approach, and strictly inside every microsecond from its
+// start to its end. So an end that falls exactly on a microsecond isn't widened.
 spec fn Encounter.happens(self, first: Track, second: Track) -> Bool {
   @start <= @closest.time <= @end
     and @closest.happens(first, second)

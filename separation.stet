@@ -152,6 +152,7 @@ internal fn Separation.time_within(self, reach: Int, start: Tick, end: Tick) -> 
     every tick in result.0..result.1 { @is_near_during(reach, tick) }
   } by {
     prove every tick in result.0..result.1 { @is_near_during(reach, tick) } by {
+      slopes_toward_least(self, start, end, tick)
       near_throughout(self, reach, result.0, result.1, @least_at(start, end), tick)
     }
   }
@@ -245,10 +246,10 @@ spec fn Separation.lies_past(self, edge: Edge, reach: Int, tick: Int) -> Bool {
   }
 }
 
-// The two are within reach at some instant of the microsecond that starts at `tick`.
+// The two are within reach at some instant that's strictly between this tick and the next.
 internal spec fn Separation.is_near_during(self, reach: Int, tick: Int) -> Bool {
   any time: Instant {
-    time.is_in(tick, tick + 1) and @value(time).is_at_most(square(reach))
+    time.is_during(tick) and @value(time).is_at_most(square(reach))
   }
 }
 

@@ -175,19 +175,72 @@ spec fn is_near(apart: Separation, reach: Int, time: Instant) -> Bool {
   apart.value(time).is_at_most(square(reach))
 }
 
-// If the distance doesn't fall from a tick toward a near instant, that tick is near too.
-proof fn near_downhill(apart: Separation, reach: Int, tick: Int, time: Instant) {
-  claim if is_near(apart, reach, time)
-      and ((apart.slope(tick) >= 0 and time.is_from(tick))
-        or (apart.slope(tick) <= 0 and time.is_by(tick))) {
-    is_near(apart, reach, instant(tick))
-  }
-
-  around(apart, tick, time)
-  is_transitive(apart.value(instant(tick)), apart.value(time), square(reach))
+spec fn is_inside(apart: Separation, reach: Int, tick: Int) -> Bool {
+  not square(reach).is_at_most(apart.value(instant(tick)))
 }
 
-// Each microsecond from entry to exit holds the closest instant, or has an end that's near.
+// The two are closing before their closest instant, and parting after it.
+proof fn slopes_toward_least(apart: Separation, start: Int, end: Int, tick: Int) {
+  require start <= tick < end
+
+  spec least = apart.least_at(start, end)
+  claim if least.is_from(tick + 1) { apart.slope(tick + 1) <= 0 }
+  claim if least.is_by(tick) { apart.slope(tick) >= 0 }
+}
+
+// If the distance doesn't fall from a tick toward another, the first is at least as near.
+proof fn near_downhill(apart: Separation, reach: Int, tick: Int, other: Int) {
+  require (apart.slope(tick) >= 0 and other >= tick) or (apart.slope(tick) <= 0 and other <= tick)
+  claim if is_near(apart, reach, instant(other)) { is_near(apart, reach, instant(tick)) }
+  claim if is_inside(apart, reach, other) { is_inside(apart, reach, tick) }
+
+  around(apart, tick, instant(other))
+}
+
+// Things that are strictly within reach on a tick are still within it a little to either side.
+proof fn near_beside(apart: Separation, reach: Int, tick: Int) {
+  require is_inside(apart, reach, tick)
+  claim apart.is_near_during(reach, tick - 1) and apart.is_near_during(reach, tick)
+
+  a = apart.a.value()
+  slope = apart.slope(tick)
+  parts = 2 * slope.abs() + a + 2
+  before = Instant { tick: tick - 1, part: parts - 1, parts }
+  after = Instant { tick, part: 1, parts }
+  excess_around(apart, reach, tick, before)
+  excess_around(apart, reach, tick, after)
+  step_is_small(excess(apart, reach, tick), slope, a, parts)
+  prove is_near(apart, reach, before)
+  prove is_near(apart, reach, after)
+}
+
+proof fn step_is_small(excess: Int, slope: Int, a: Int, parts: Int) {
+  require excess < 0, a >= 0, parts > 2 * slope.abs() + a
+  claim excess * parts * parts + 2 * slope * parts + a <= 0
+  claim excess * parts * parts - 2 * slope * parts + a <= 0
+}
+
+proof fn near_halfway(apart: Separation, reach: Int, tick: Int) {
+  require is_near(apart, reach, instant(tick)), is_near(apart, reach, instant(tick + 1))
+  claim apart.is_near_during(reach, tick)
+
+  prove is_near(apart, reach, Instant { tick, part: 1, parts: 2 })
+}
+
+// By how much the squared distance on a tick is over the squared reach, times the scale.
+spec fn excess(apart: Separation, reach: Int, tick: Int) -> Int {
+  apart.value(instant(tick)).numerator - reach * reach * apart.scale.value()
+}
+
+proof fn excess_around(apart: Separation, reach: Int, tick: Int, time: Instant) {
+  spec step = (time.tick - tick) * time.parts + time.part
+  spec rise = 2 * apart.slope(tick) * step * time.parts + apart.a.value() * step * step
+  claim is_near(apart, reach, time)
+    == (excess(apart, reach, tick) * time.parts * time.parts + rise <= 0)
+}
+
+// Each microsecond from entry to exit holds the closest instant, or has an end that's strictly
+// within reach, or has two ends that are near.
 proof fn near_throughout(
   apart: Separation,
   reach: Int,
@@ -197,19 +250,31 @@ proof fn near_throughout(
   tick: Int,
 ) {
   require entry <= tick < exit, is_near(apart, reach, least)
-  require is_near(apart, reach, instant(entry))
-    or is_near(apart, reach, instant(entry + 1))
-    or apart.slope(entry + 1) > 0
-  require is_near(apart, reach, instant(exit))
-    or is_near(apart, reach, instant(exit - 1))
-    or apart.slope(exit - 1) < 0
+  require not least.is_from(tick + 1) or apart.slope(tick + 1) <= 0
+  require not least.is_by(tick) or apart.slope(tick) >= 0
+  require is_near(apart, reach, instant(entry)) or apart.lies_past(:entry, reach, entry + 1)
+  require is_near(apart, reach, instant(exit)) or not apart.lies_past(:exit, reach, exit - 1)
   claim apart.is_near_during(reach, tick)
 
-  if least.tick > tick {
-    near_downhill(apart, reach, tick + 1, least)
-    near_downhill(apart, reach, tick + 1, instant(entry + 1))
-  } else if least.tick < tick {
-    near_downhill(apart, reach, tick, least)
-    near_downhill(apart, reach, tick, instant(exit - 1))
+  if least.is_from(tick + 1) {
+    prove apart.slope(entry + 1) <= 0
+    near_downhill(apart, reach, tick + 1, entry + 1)
+    if is_inside(apart, reach, tick + 1) {
+      near_beside(apart, reach, tick + 1)
+    } else {
+      near_downhill(apart, reach, tick, entry)
+      near_downhill(apart, reach, tick + 1, entry)
+      near_halfway(apart, reach, tick)
+    }
+  } else if least.is_by(tick) {
+    prove apart.slope(exit - 1) >= 0
+    near_downhill(apart, reach, tick, exit - 1)
+    if is_inside(apart, reach, tick) {
+      near_beside(apart, reach, tick)
+    } else {
+      near_downhill(apart, reach, tick, exit)
+      near_downhill(apart, reach, tick + 1, exit)
+      near_halfway(apart, reach, tick)
+    }
   }
 }

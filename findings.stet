@@ -41,7 +41,7 @@ internal fn Findings.add(edit self, first: Track, second: Track, stretch: Stretc
     add_or_extend(edit @spells, spell)
   }
 
-  proof if @closest is some(so_far) { closer_is_below(first, second, minimum, so_far) }
+  proof if @closest is some(so_far) { closer_is_below(first, second, so_far, minimum) }
   if is_new_closest(minimum, @closest) { @closest = minimum }
 }
 
@@ -102,18 +102,20 @@ internal spec fn Findings.are_true(self, first: Track, second: Track) -> Bool {
 }
 
 internal spec fn Findings.end_by(self, tick: Int) -> Bool {
-  @spells.is_empty() or @spells[@spells.size - 1].end <= tick
+  (@spells.is_empty() or @spells[@spells.size - 1].end <= tick)
+    and if @closest is some(minimum) { minimum.time <= tick } else { true }
 }
 
 internal spec fn Findings.account_for(self, first: Track, second: Track, time: Instant) -> Bool {
-  (not is_too_close(first, second, time) or has_spell(@spells, time))
+  (not is_too_close(first, second, time) or has_spell(first, second, @spells, time))
     and @closest is some(minimum)
     and is_below(first, second, minimum, time)
 }
 
 spec fn are_true_spells(first: Track, second: Track, spells: [Spell]) -> Bool {
-  (every spell in spells { spell.is_true(first, second) })
-    and every i in 1..spells.size { spells[i - 1].end < spells[i].start }
+  (every spell in spells { spell.is_true(first, second) }) and every later in 0..spells.size {
+    every earlier in 0..later { spells[earlier].end < spells[later].start }
+  }
 }
 
 spec fn Spell.is_true(self, first: Track, second: Track) -> Bool {
@@ -123,20 +125,44 @@ spec fn Spell.is_true(self, first: Track, second: Track) -> Bool {
     and every tick in @start..@end { is_close_during(first, second, tick) }
 }
 
-spec fn has_spell(spells: [Spell], time: Instant) -> Bool {
-  any spell in spells { time.is_in(spell.start, spell.end) }
+spec fn has_spell(first: Track, second: Track, spells: [Spell], time: Instant) -> Bool {
+  any spell in spells {
+    time.is_in(spell.start, spell.end) and is_below(first, second, spell.closest, time)
+  }
 }
 
-spec fn is_below(first: Track, second: Track, minimum: Minimum, time: Instant) -> Bool {
-  minimum.squared.value().is_at_most(squared_distance(first, second, time))
+// The minimum is at most the distance at that time, and less if that's in an earlier microsecond.
+internal spec fn is_below(first: Track, second: Track, minimum: Minimum, time: Instant) -> Bool {
+  (least, there) = (minimum.squared.value(), squared_distance(first, second, time))
+  least.is_at_most(there) and (time.is_from(minimum.time) or not there.is_at_most(least))
 }
 
 internal spec fn is_reached(first: Track, second: Track, minimum: Minimum) -> Bool {
-  any time: Instant {
-    time.tick == minimum.time
-      and is_known(first, second, time)
-      and minimum.squared.value().equals(squared_distance(first, second, time))
-  }
+  any time: Instant { is_reached_at(first, second, minimum, time) }
+}
+
+internal spec fn is_reached_at(first: Track, second: Track, least: Minimum, time: Instant) -> Bool {
+  time.tick == least.time
+    and is_known(first, second, time)
+    and least.squared.value().equals(squared_distance(first, second, time))
+}
+
+// The minimum is reached from `start` to `end`, and is below every known distance there.
+internal spec fn is_least(
+  first: Track,
+  second: Track,
+  least: Minimum,
+  start: Int,
+  end: Int,
+) -> Bool {
+  (any time: Instant {
+    time.is_in(start, end) and is_reached_at(first, second, least, time)
+  })
+    and every time: Instant {
+      if time.is_in(start, end) and is_known(first, second, time) {
+        is_below(first, second, least, time)
+      }
+    }
 }
 
 internal spec fn is_close_during(first: Track, second: Track, tick: Int) -> Bool {

@@ -26,6 +26,8 @@ pub spec fn tick_of(track: Track, index: Int) -> Int {
 
 pub spec fn first_tick(track: Track) -> Int { tick_of(track, 0) }
 pub spec fn last_tick(track: Track) -> Int { tick_of(track, track.samples.size - 1) }
+pub spec fn earliest_tick(a: Track, b: Track) -> Int { min(first_tick(a), first_tick(b)) }
+pub spec fn latest_tick(a: Track, b: Track) -> Int { max(last_tick(a), last_tick(b)) }
 
 pub spec fn is_present(track: Track, time: Instant) -> Bool {
   (track.before == :parked or time.is_from(first_tick(track)))
@@ -34,9 +36,7 @@ pub spec fn is_present(track: Track, time: Instant) -> Bool {
 
 // Both things are present, and the time is between their earliest and latest samples.
 pub spec fn is_shared(a: Track, b: Track, time: Instant) -> Bool {
-  is_present(a, time)
-    and is_present(b, time)
-    and time.is_in(min(first_tick(a), first_tick(b)), max(last_tick(a), last_tick(b)))
+  is_present(a, time) and is_present(b, time) and time.is_in(earliest_tick(a, b), latest_tick(a, b))
 }
 
 // How many samples are at or before a tick.
@@ -129,6 +129,20 @@ pub spec fn is_within(a: Track, b: Track, time: Instant, distance: Int) -> Bool 
 
 pub spec fn is_too_close(a: Track, b: Track, time: Instant) -> Bool {
   is_known(a, b, time) and is_within(a, b, time, a.radius.units + b.radius.units)
+}
+
+// The two are no closer at `other` than at `time`. If `other` is in an earlier microsecond, they're
+// farther apart.
+pub spec fn outranks(a: Track, b: Track, time: Instant, other: Instant) -> Bool {
+  (here, there) = (squared_distance(a, b, time), squared_distance(a, b, other))
+  here.is_at_most(there) and (other.is_from(time.tick) or not there.is_at_most(here))
+}
+
+// Of the known instants from `start` to `end`, this is the closest, and a tie goes to the earliest.
+pub spec fn is_closest(a: Track, b: Track, time: Instant, start: Int, end: Int) -> Bool {
+  time.is_in(start, end) and is_known(a, b, time) and every other: Instant {
+    if other.is_in(start, end) and is_known(a, b, other) { outranks(a, b, time, other) }
+  }
 }
 
 pub spec fn stays_clear(a: Track, b: Track) -> Bool {

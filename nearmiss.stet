@@ -4,9 +4,13 @@ pub module
 
 part proofs/nearmiss
 
-import ./findings { Findings, Spell, is_close_during, is_reached, meets_in }
+import ./findings {
+  Findings, Spell, is_below, is_close_during, is_least, is_reached, is_reached_at, meets_in,
+  spell_has_its_least,
+}
 import ./meaning {
-  Instant, is_known, is_too_close, is_unknown, is_within, square, squared_distance, stays_clear,
+  Instant, earliest_tick, is_closest, is_known, is_too_close, is_unknown, is_within, latest_tick,
+  outranks, square, squared_distance, stays_clear,
 }
 import ./separation { Minimum, is_transitive }
 import ./timeline { are_separate, has_span, has_stretch, line_up }
@@ -69,6 +73,15 @@ pub fn compare(first: Track, second: Track) -> Report {
     }
   }
 
+  // Each closest approach is the least before it's rounded, and a tie goes to the earliest.
+  claim if result.closest is some(least) {
+    least.is_closest_in(first, second, earliest_tick(first, second), latest_tick(first, second))
+  }
+
+  claim every listed in result.encounters {
+    listed.closest.is_closest_in(first, second, listed.start.micros(), listed.end.micros())
+  }
+
   times = line_up(first, second)
   var found = Findings { spells: [], closest: none }
   for index, stretch in times.known {
@@ -83,11 +96,21 @@ pub fn compare(first: Track, second: Track) -> Report {
   closest = found.closest.map(approach)
   proof if found.closest is some(exact) and closest is some(rounded) {
     rounding_keeps_approach(first, second, exact, rounded)
+    (start, end) = (earliest_tick(first, second), latest_tick(first, second))
+    rounding_keeps_least(first, second, exact, rounded, start, end)
   }
 
   encounters = found.spells.map(encounter)
   prove every i, listed in encounters { listed.happens(first, second) } by {
     rounding_keeps_approach(first, second, found.spells[i].closest, listed.closest)
+  }
+
+  prove every i, listed in encounters {
+    listed.closest.is_closest_in(first, second, listed.start.micros(), listed.end.micros())
+  } by {
+    spell = found.spells[i]
+    spell_has_its_least(first, second, found, i)
+    rounding_keeps_least(first, second, spell.closest, listed.closest, spell.start, spell.end)
   }
 
   Report { closest, encounters, unknown: times.unknown }
@@ -152,12 +175,20 @@ spec fn is_blocked(track: Track, others: [Track], delay: Duration) -> Bool {
 
 // In the microsecond that's given, the two are known to be that far apart, once it's rounded up.
 spec fn Approach.happens(self, first: Track, second: Track) -> Bool {
+  any time: Instant { @is_at(first, second, time) }
+}
+
+spec fn Approach.is_closest_in(self, first: Track, second: Track, start: Int, end: Int) -> Bool {
   any time: Instant {
-    time.tick == @time.micros()
-      and is_known(first, second, time)
-      and is_within(first, second, time, @distance.units)
-      and not is_within(first, second, time, @distance.units - 1)
+    @is_at(first, second, time) and is_closest(first, second, time, start, end)
   }
+}
+
+spec fn Approach.is_at(self, first: Track, second: Track, time: Instant) -> Bool {
+  time.tick == @time.micros()
+    and is_known(first, second, time)
+    and is_within(first, second, time, @distance.units)
+    and not is_within(first, second, time, @distance.units - 1)
 }
 
 // The two are too close at its closest approach, and strictly inside every microsecond from its

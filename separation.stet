@@ -96,6 +96,13 @@ internal fn Separation.minimum(self, start: Tick, end: Tick) -> Minimum {
     least_is_least(self, start, end, time)
   }
 
+  claim every time: Instant {
+    if start <= time.tick < result.time { not @value(time).is_at_most(result.squared.value()) }
+  } by {
+    least_is_least(self, start, end, time)
+    slope_rises(self, time.tick + 1, result.time)
+  }
+
   claim @least_at(start, end).tick == result.time and @least_at(start, end).is_in(start, end)
   claim result.squared.value().equals(@value(@least_at(start, end)))
 

@@ -1,10 +1,13 @@
 part of findings
 
+spec fn closer(earlier: Minimum, later: Minimum) -> Minimum {
+  if earlier.squared.value().is_at_most(later.squared.value()) { earlier } else { later }
+}
+
 spec fn joined(spells: [Spell], next: Spell) -> [Spell] {
   latest = spells.last() else return [next]
   if latest.end != next.start { return spells + [next] }
-  is_closer = not latest.closest.squared.value().is_at_most(next.closest.squared.value())
-  closest = if is_closer { next.closest } else { latest.closest }
+  closest = closer(latest.closest, next.closest)
   spells.with_item_at(spells.size - 1, Spell { start: latest.start, end: next.end, closest })
 }
 
@@ -16,8 +19,13 @@ proof fn joining_keeps_truth(first: Track, second: Track, spells: [Spell], next:
   claim are_true_spells(first, second, after)
   claim after.size > 0 and after[after.size - 1].end == next.end
   claim every time: Instant {
-    if has_spell(spells, time) or time.is_in(next.start, next.end) { has_spell(after, time) }
+    if has_spell(first, second, spells, time)
+        or (time.is_in(next.start, next.end) and is_below(first, second, next.closest, time)) {
+      has_spell(first, second, after, time)
+    }
   }
+
+  if spells.last() is some(latest) { closer_is_below(first, second, latest.closest, next.closest) }
 }
 
 proof fn minimum_is_true(
@@ -38,11 +46,16 @@ proof fn minimum_is_true(
     if time.is_in(stretch.start, stretch.end) { value.is_at_most(apart.value(time)) }
   }
 
+  require every time: Instant {
+    if stretch.start <= time.tick < minimum.time { not apart.value(time).is_at_most(value) }
+  }
+
   claim is_reached(first, second, minimum)
   claim every time: Instant {
     if time.is_in(stretch.start, stretch.end) { is_below(first, second, minimum, time) }
   } by {
     is_transitive(value, apart.value(time), squared_distance(first, second, time))
+    is_transitive(apart.value(time), squared_distance(first, second, time), value)
   }
 }
 
@@ -62,11 +75,43 @@ proof fn near_is_too_close(first: Track, second: Track, stretch: Stretch, apart:
 }
 
 // The closer of two minimums is below every distance that either one is below.
-proof fn closer_is_below(first: Track, second: Track, one: Minimum, other: Minimum) {
-  spec closer = if other.squared.value().is_at_most(one.squared.value()) { other } else { one }
+proof fn closer_is_below(first: Track, second: Track, earlier: Minimum, later: Minimum) {
+  require earlier.time <= later.time
   claim every time: Instant {
-    if is_below(first, second, one, time) or is_below(first, second, other, time) {
-      is_below(first, second, closer, time)
+    if is_below(first, second, earlier, time) or is_below(first, second, later, time) {
+      is_below(first, second, closer(earlier, later), time)
     }
+  } by {
+    there = squared_distance(first, second, time)
+    is_transitive(earlier.squared.value(), later.squared.value(), there)
+    is_transitive(there, earlier.squared.value(), later.squared.value())
+    is_transitive(earlier.squared.value(), there, later.squared.value())
+  }
+}
+
+// A spell's minimum is below its instants that are too close, and the rest are farther still.
+internal proof fn spell_has_its_least(first: Track, second: Track, found: Findings, index: Int) {
+  require found.are_true(first, second), 0 <= index < found.spells.size
+  require every time: Instant {
+    if is_known(first, second, time) { found.account_for(first, second, time) }
+  }
+
+  spec spell = found.spells[index]
+  spec least = spell.closest.squared.value()
+  spec limit = square(first.radius.units + second.radius.units)
+  claim is_least(first, second, spell.closest, spell.start, spell.end)
+
+  prove every time: Instant {
+    if time.is_in(spell.start, spell.end) and is_known(first, second, time) {
+      is_below(first, second, spell.closest, time)
+    }
+  } by {
+    is_transitive(squared_distance(first, second, time), least, limit)
+  }
+
+  prove every time: Instant {
+    if is_reached_at(first, second, spell.closest, time) { time.is_in(spell.start, spell.end) }
+  } by {
+    is_transitive(squared_distance(first, second, time), least, limit)
   }
 }

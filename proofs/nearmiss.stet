@@ -30,3 +30,32 @@ proof fn rounding_keeps_approach(first: Track, second: Track, minimum: Minimum, 
     is_transitive(value, squared_distance(first, second, time), square(distance - 1))
   }
 }
+
+proof fn rounding_keeps_least(
+  first: Track,
+  second: Track,
+  minimum: Minimum,
+  rounded: Approach,
+  start: Int,
+  end: Int,
+) {
+  require rounds(minimum, rounded), is_least(first, second, minimum, start, end)
+  claim rounded.is_closest_in(first, second, start, end)
+
+  value = minimum.squared.value()
+  prove every time: Instant {
+    if time.is_in(start, end) and is_reached_at(first, second, minimum, time) {
+      rounded.is_at(first, second, time) and is_closest(first, second, time, start, end)
+    }
+  } by {
+    here = squared_distance(first, second, time)
+    is_transitive(value, here, square(rounded.distance.units - 1))
+    is_transitive(here, value, square(rounded.distance.units))
+    prove every other: Instant {
+      if is_below(first, second, minimum, other) { outranks(first, second, time, other) }
+    } by {
+      is_transitive(here, value, squared_distance(first, second, other))
+      is_transitive(squared_distance(first, second, other), here, value)
+    }
+  }
+}

@@ -86,6 +86,13 @@ proof fn around(apart: Separation, tick: Int, time: Instant) {
   rise_is_positive(apart.a.value(), apart.slope(tick), step, d)
 }
 
+spec fn vertex_value(apart: Separation) -> Fraction {
+  require apart.a.value() > 0
+
+  (a, b) = (apart.a.value(), apart.b.value())
+  Fraction { numerator: a * apart.c.value() - b * b, denominator: a * apart.scale.value() }
+}
+
 proof fn least_is_least(apart: Separation, start: Int, end: Int, time: Instant) {
   spec a = apart.a.value()
   spec b = apart.b.value()
@@ -94,11 +101,15 @@ proof fn least_is_least(apart: Separation, start: Int, end: Int, time: Instant) 
 
   claim if apart.slope(start) >= 0 { apart.value(instant(start)).is_at_most(apart.value(time)) }
   claim if apart.slope(end) <= 0 { apart.value(instant(end)).is_at_most(apart.value(time)) }
-  claim if a > 0 {
-    Fraction {
-      numerator: a * apart.c.value() - b * b,
-      denominator: a * apart.scale.value(),
-    }.is_at_most(apart.value(time))
+  claim if a > 0 { vertex_value(apart).is_at_most(apart.value(time)) }
+
+  // No earlier microsecond ties with it.
+  claim if apart.slope(start) < 0 and apart.slope(end) <= 0 and time.tick < end {
+    not apart.value(time).is_at_most(apart.value(instant(end)))
+  }
+
+  claim if a > 0 and apart.slope(time.tick + 1) <= 0 {
+    not apart.value(time).is_at_most(vertex_value(apart))
   }
 
   around(apart, start, time)
@@ -109,6 +120,11 @@ proof fn least_is_least(apart: Separation, start: Int, end: Int, time: Instant) 
       - (a * apart.c.value() - b * b) * apart.value(time).denominator
     == (a * n + b * d) * (a * n + b * d) * apart.scale.value()
   scaled_square(a * n + b * d, apart.scale.value())
+  if a > 0 and apart.slope(time.tick + 1) <= 0 { prove a * n + b * d < 0 }
+}
+
+proof fn slope_rises(apart: Separation, earlier: Int, later: Int) {
+  claim if earlier <= later { apart.slope(earlier) <= apart.slope(later) }
 }
 
 internal proof fn is_transitive(low: Fraction, middle: Fraction, high: Fraction) {

@@ -174,17 +174,23 @@ spec fn is_blocked(track: Track, others: [Track], delay: Duration) -> Bool {
 }
 
 // In the microsecond that's given, the two are known to be that far apart, once it's rounded up.
-spec fn Approach.happens(self, first: Track, second: Track) -> Bool {
+internal spec fn Approach.happens(self, first: Track, second: Track) -> Bool {
   any time: Instant { @is_at(first, second, time) }
 }
 
-spec fn Approach.is_closest_in(self, first: Track, second: Track, start: Int, end: Int) -> Bool {
+internal spec fn Approach.is_closest_in(
+  self,
+  first: Track,
+  second: Track,
+  start: Int,
+  end: Int,
+) -> Bool {
   any time: Instant {
     @is_at(first, second, time) and is_closest(first, second, time, start, end)
   }
 }
 
-spec fn Approach.is_at(self, first: Track, second: Track, time: Instant) -> Bool {
+internal spec fn Approach.is_at(self, first: Track, second: Track, time: Instant) -> Bool {
   time.tick == @time.micros()
     and is_known(first, second, time)
     and is_within(first, second, time, @distance.units)
@@ -193,7 +199,7 @@ spec fn Approach.is_at(self, first: Track, second: Track, time: Instant) -> Bool
 
 // The two are too close at its closest approach, and strictly inside every microsecond from its
 // start to its end. So an end that falls exactly on a microsecond isn't widened.
-spec fn Encounter.happens(self, first: Track, second: Track) -> Bool {
+internal spec fn Encounter.happens(self, first: Track, second: Track) -> Bool {
   @start <= @closest.time <= @end
     and @closest.happens(first, second)
     and @closest.distance.units <= first.radius.units + second.radius.units

@@ -5,7 +5,8 @@ import ./meaning {
   is_unknown, is_within, last_tick, place_at, reached, square, squared_between, squared_distance,
   stays_clear,
 }
-import ./nearmiss { Track, is_clear }
+import ./nearmiss { Report, Track, compare, is_clear }
+import ./proofs/reports { being_right_is_mutual, is_right, same_report }
 import ./proofs/stretches { is_exactly, is_same_place, same_distance }
 import ./separation { is_transitive }
 
@@ -54,5 +55,24 @@ pub proof fn being_clear_is_mutual(first: Track, second: Track) {
   prove every time: Instant {
     is_unknown(first, second, time) == is_unknown(second, first, time)
       and is_too_close(first, second, time) == is_too_close(second, first, time)
+  }
+}
+
+// The claims on `compare` fix its answer: no other report meets them.
+pub proof fn only_one_report_is_right(first: Track, second: Track, report: Report) {
+  require is_right(first, second, report)
+  claim if compare(first, second) returns answer { answer == report }
+
+  if compare(first, second) returns answer { same_report(first, second, answer, report) }
+}
+
+pub proof fn comparing_is_mutual(first: Track, second: Track) {
+  claim if compare(first, second) returns answer and compare(second, first) returns swapped {
+    answer == swapped
+  }
+
+  if compare(first, second) returns answer and compare(second, first) returns swapped {
+    being_right_is_mutual(second, first, swapped)
+    same_report(first, second, answer, swapped)
   }
 }

@@ -7,6 +7,10 @@
   that be the default?
 - **Is touching an encounter?** Here it is: a distance of exactly the two radii added together is
   too close. Otherwise two points with no radius could never meet.
+- **Should a report mark an encounter that never ends?** When two things stay parked too close, its
+  `end` is the last sample, and the caller has to work out that they don't part then. The same goes
+  for its `start`. A flag on `Encounter`, or an end at the limit of Duration, would say so, but
+  would change what callers get today.
 
 ## Rules that must always hold
 1. If two things come too close, even for an instant between samples, I'm told.

@@ -62,7 +62,12 @@ tmp/demo`, and run tmp/demo.
   trust the motion between all samples.
 - **Before and after its samples,** a thing is `:absent` and can't be hit, unless you say that it's
   `:parked` at that end. Say so for a robot, or a suggested delay may drive through one that's
-  waiting or has finished. Two tracks are compared while both things are present.
+  waiting or has finished.
+- **A report stops at the outermost sample.** It covers the time when both things are present, from
+  the earliest sample of either track to the latest. Say that a robot of radius 1 drives from
+  (10, 0) at 0s to (0, 0) at 10s, and parks on a parked post of radius 1. It's reported as too close
+  from 8s to 10s, though it stays there. So if both things are parked at one end, take an encounter
+  that reaches the outermost sample there as having no end, or no start.
 - **Numbers.** Times are Durations from any origin that the tracks share. Lengths are decimals with
   six places, in any one unit, up to 10¹² either way. `Length.from_float(r, :ceiling)` makes a radius
   from a float. The arithmetic is exact, and only the answers are rounded: an encounter outward to

@@ -31,7 +31,8 @@ pub type Span = timeline.Span
 pub data Approach { time: Duration, distance: Length }
 
 // An unbroken time in which the distance is at most the two radii added together. Its start is
-// rounded down to a microsecond and its end is rounded up, so it covers the whole encounter.
+// rounded down to a microsecond and its end is rounded up, so it covers the whole encounter, as far
+// as the outermost samples.
 pub data Encounter { start: Duration, end: Duration, closest: Approach }
 
 pub data Report {
@@ -43,7 +44,9 @@ pub data Report {
   unknown: List<Span>,
 }
 
-// Compares two tracks over all the time that they share. Their order makes no difference.
+// Compares two tracks while both things are present, from the earliest sample of either to the
+// latest. If both are parked beyond that, an encounter that's under way there goes on for ever,
+// though it's reported as stopping at that sample. The order of the tracks makes no difference.
 pub fn compare(first: Track, second: Track) -> Report {
   // No encounter is missed, invented or split.
   claim every time: Instant {
@@ -55,6 +58,13 @@ pub fn compare(first: Track, second: Track) -> Report {
   claim every listed in result.encounters { listed.happens(first, second) }
   claim every i in 1..result.encounters.size {
     result.encounters[i - 1].end < result.encounters[i].start
+  }
+
+  claim every listed in result.encounters {
+    earliest_tick(first, second) <= listed.start.micros()
+      and listed.end.micros() <= latest_tick(first, second)
+  } by {
+    stays_between_samples(first, second, listed)
   }
 
   // The unknown spans hold the gaps and nothing else, in order, with none repeated or split.

@@ -1,9 +1,9 @@
 // Laws about the package that no single call can claim. Its users don't import this file.
 
 import ./meaning {
-  Instant, Place, first_tick, instant, is_in_gap, is_known, is_present, is_shared, is_too_close,
-  is_unknown, is_within, last_tick, place_at, reached, square, squared_between, squared_distance,
-  stays_clear,
+  Instant, Place, earliest_tick, first_tick, instant, is_in_gap, is_known, is_present, is_shared,
+  is_too_close, is_unknown, is_within, last_tick, latest_tick, place_at, reached, square,
+  squared_between, squared_distance, stays_clear,
 }
 import ./nearmiss { Report, Track, compare, is_clear }
 import ./proofs/reports { being_right_is_mutual, is_right, same_report }
@@ -20,25 +20,57 @@ pub proof fn clear_things_never_touch(first: Track, second: Track, time: Instant
       and not is_within(first, second, time, first.radius.units + second.radius.units)
   }
 
-  // Outside the shared time, both stand where they are at its nearer edge.
-  if not is_shared(first, second, time) {
-    earliest = min(first_tick(first), first_tick(second))
-    edge = if time.is_from(earliest) { max(last_tick(first), last_tick(second)) } else { earliest }
-    stands_still(first, time, edge)
-    stands_still(second, time, edge)
-    same_distance(
-      place_at(first, time),
-      place_at(first, instant(edge)),
-      place_at(second, time),
-      place_at(second, instant(edge)),
-    )
-    is_transitive(
-      squared_distance(first, second, instant(edge)),
-      squared_distance(first, second, time),
-      square(first.radius.units + second.radius.units),
-    )
-    prove is_known(first, second, instant(edge))
+  if not is_shared(first, second, time) { parked_time_is_like_its_edge(first, second, time) }
+}
+
+// A report stops at the outermost sample, but hides nothing beyond it. If two parked things are too
+// close out there, an encounter runs right up to that sample. They're never closer than reported.
+pub proof fn reports_reach_parked_time(first: Track, second: Track, time: Instant) {
+  require is_present(first, time), is_present(second, time), not is_shared(first, second, time)
+
+  spec edge = nearer_edge(first, second, time)
+  spec reach = first.radius.units + second.radius.units
+  claim if compare(first, second) returns report and is_within(first, second, time, reach) {
+    any listed in report.encounters {
+      edge == (if time.is_from(edge) { listed.end } else { listed.start }).micros()
+    }
   }
+
+  claim if compare(first, second) returns report {
+    report.closest is some(least) and not is_within(first, second, time, least.distance.units - 1)
+  }
+
+  parked_time_is_like_its_edge(first, second, time)
+  prove is_within(first, second, time, reach) == is_too_close(first, second, instant(edge))
+}
+
+spec fn nearer_edge(first: Track, second: Track, time: Instant) -> Int {
+  earliest = earliest_tick(first, second)
+  if time.is_from(earliest) { latest_tick(first, second) } else { earliest }
+}
+
+// Outside the shared time, both stand where they are at its nearer edge.
+pub proof fn parked_time_is_like_its_edge(first: Track, second: Track, time: Instant) {
+  require is_present(first, time), is_present(second, time), not is_shared(first, second, time)
+
+  spec edge = instant(nearer_edge(first, second, time))
+  claim not is_in_gap(first, time) and not is_in_gap(second, time) and is_known(first, second, edge)
+  claim every distance: Int {
+    is_within(first, second, time, distance) == is_within(first, second, edge, distance)
+  } by {
+    (here, there) = (squared_distance(first, second, time), squared_distance(first, second, edge))
+    is_transitive(here, there, square(distance))
+    is_transitive(there, here, square(distance))
+  }
+
+  stands_still(first, time, edge.tick)
+  stands_still(second, time, edge.tick)
+  same_distance(
+    place_at(first, time),
+    place_at(first, edge),
+    place_at(second, time),
+    place_at(second, edge),
+  )
 }
 
 proof fn stands_still(track: Track, time: Instant, edge: Int) {

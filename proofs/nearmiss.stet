@@ -59,3 +59,14 @@ proof fn rounding_keeps_least(
     }
   }
 }
+
+proof fn stays_between_samples(first: Track, second: Track, listed: Encounter) {
+  require listed.happens(first, second)
+  claim earliest_tick(first, second) <= listed.start.micros()
+  claim listed.end.micros() <= latest_tick(first, second)
+
+  if listed.start < listed.end {
+    prove is_close_during(first, second, listed.start.micros())
+    prove is_close_during(first, second, listed.end.micros() - 1)
+  }
+}

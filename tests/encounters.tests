@@ -52,6 +52,18 @@ test "encounters that touch once they're rounded are joined" {
   expect times(compare(post(1), twitch)) == [(0us, 2us)]
 }
 
+test "an encounter of two parked things stops at the outermost sample of either" {
+  arrives = Track.new([Sample(0s, 10, 0), Sample(10s, 0, 0)], 1, none, after: :parked)
+  expect times(compare(arrives, post(1))) == [(8s, 10s)]
+  expect times(compare(arrives, post(1).delayed(1m))) == [(8s, 1m)]
+  expect compare(arrives, post(1).delayed(1m)).closest == Approach { time: 10s, distance: 0 }
+
+  leaves = Track.new([Sample(0s, 0, 0), Sample(10s, 10, 0)], 1, none, before: :parked)
+  expect times(compare(leaves, post(1))) == [(0s, 2s)]
+  expect times(compare(leaves, post(1).delayed(-1m))) == [(-1m, 2s)]
+  expect compare(leaves, post(1).delayed(-1m)).closest == Approach { time: -1m, distance: 0 }
+}
+
 test "a gap is unknown, and breaks an encounter" {
   samples = [0s, 1s, 5s, 9s, 10s].map(time => Sample(time, 0, 0))
   report = compare(post(1), Track.new(samples, 1, max_gap: 2s))

@@ -165,8 +165,13 @@ pub fn first_clear_delay(track: Track, others: [Track], candidates: [Duration]) 
     }
   }
 
+  // A candidate that's out of range never hides an earlier one that's clear.
   claim if fails {
-    any candidate in candidates { track.delayed(candidate) fails _ }
+    any refused in candidates {
+      track.delayed(refused) fails _ and every candidate in candidates {
+        refused <= candidate or is_blocked(track, others, candidate)
+      }
+    }
   }
 
   for delay in candidates.sorted() {

@@ -12,7 +12,8 @@ import ./meaning {
   Instant, earliest_tick, is_closest, is_known, is_too_close, is_unknown, is_within, latest_tick,
   outranks, square, squared_distance, stays_clear,
 }
-import ./separation { Minimum, is_transitive }
+import ./proofs/limits { distance_is_limited }
+import ./separation { Minimum, is_transitive, max_distance }
 import ./timeline { are_separate, has_span, has_stretch, line_up }
 import ./tracks
 
@@ -92,6 +93,10 @@ pub fn compare(first: Track, second: Track) -> Report {
     listed.closest.is_closest_in(first, second, listed.start.micros(), listed.end.micros())
   }
 
+  // The only recursion is in the library that multiplies and divides big integers.
+  claim never panics except ["deep recursion"]
+  claim terminates
+
   times = line_up(first, second)
   var found = Findings { spells: [], closest: none }
   for index, stretch in times.known {
@@ -103,6 +108,7 @@ pub fn compare(first: Track, second: Track) -> Report {
     found.add(first, second, stretch)
   }
 
+  proof findings_are_in_range(first, second, found)
   closest = found.closest.map(approach)
   proof if found.closest is some(exact) and closest is some(rounded) {
     rounding_keeps_approach(first, second, exact, rounded)
@@ -127,12 +133,14 @@ pub fn compare(first: Track, second: Track) -> Report {
 }
 
 fn approach(minimum: Minimum) -> Approach {
+  proved require minimum.squared.is_in_range()
   claim rounds(minimum, result)
 
   Approach { time: minimum.time * 1us, distance: Length.units(minimum.squared.root()) }
 }
 
 fn encounter(spell: Spell) -> Encounter {
+  proved require spell.closest.squared.is_in_range()
   claim result.start.micros() == spell.start and result.end.micros() == spell.end
   claim rounds(spell.closest, result.closest)
 
@@ -143,6 +151,8 @@ fn encounter(spell: Spell) -> Encounter {
 // clear, and nor is a gap.
 pub fn is_clear(first: Track, second: Track) -> Bool {
   claim result == stays_clear(first, second)
+  claim never panics except ["deep recursion"]
+  claim terminates
 
   times = line_up(first, second)
   times.unknown.is_empty() and not times.known.any(stretch => meets_in(first, second, stretch))
@@ -173,6 +183,9 @@ pub fn first_clear_delay(track: Track, others: [Track], candidates: [Duration]) 
       }
     }
   }
+
+  claim never panics except ["deep recursion"]
+  claim terminates
 
   for delay in candidates.sorted() {
     delayed = track.delayed(delay)

@@ -11,7 +11,7 @@ import ./timeline { Tick }
 import ./tracks { Coordinate, Leg }
 
 // Opposite corners of the range of coordinates are a little closer than this.
-const max_distance = 3_500_000_000_000_000_000
+internal const max_distance = 3_500_000_000_000_000_000
 
 // At tick t, the squared distance is (a t² + 2 b t + c) / scale, in a Length's units.
 internal type Separation { a: Integer, b: Integer, c: Integer, scale: Integer }
@@ -125,10 +125,12 @@ internal fn Squared.is_less_than(self, other: Squared) -> Bool {
 
 // Returns the distance itself, rounded up.
 internal fn Squared.root(self) -> Int {
+  proved require @is_in_range()
   claim result >= 0 and @value().is_at_most(square(result))
   claim result == 0 or not @value().is_at_most(square(result - 1))
 
   rounded = @numerator.div_rounded(@denominator, :ceiling) else panic("the denominator is positive")
+  prove 0 <= rounded.value() <= max_distance * max_distance
   whole = rounded.to_i128() else panic("coordinates are limited")
   square_root_up(whole)
 }
@@ -232,6 +234,10 @@ fn square_root_up(n: i128) -> Int {
 
 internal spec fn Squared.value(self) -> Fraction {
   Fraction { numerator: @numerator.value(), denominator: @denominator.value() }
+}
+
+internal spec fn Squared.is_in_range(self) -> Bool {
+  square(0).is_at_most(@value()) and @value().is_at_most(square(max_distance))
 }
 
 internal spec fn Separation.value(self, time: Instant) -> Fraction {

@@ -16,6 +16,9 @@ pub fn Sample.new(time: Duration, x: Coordinate, y: Coordinate, z: Coordinate = 
 
 // Rounds to the nearest microsecond and millionth. Returns none if a number is NaN or out of range.
 pub fn Sample.from_floats(seconds: F64, x: F64, y: F64, z: F64 = 0.0) -> Sample? {
+  claim never panics
+  claim terminates
+
   // Seconds have six places too, so the units here are microseconds.
   micros = (try Length.from_float(seconds, :half_even)).units
 
@@ -83,6 +86,9 @@ pub fn Track.new(
       and result.after == after
   }
 
+  claim never panics
+  claim terminates
+
   if samples.is_empty() { fail :no_samples }
   if max_gap is some(limit) and limit < 0s { fail :negative_max_gap }
 
@@ -105,6 +111,9 @@ pub fn Track.delayed(self, delay: Duration) -> Track fails TrackError {
       and result.samples.size == @samples.size
       and every i, sample in result.samples { is_shifted(@samples[i], delay, sample) }
   }
+
+  claim never panics
+  claim terminates
 
   var samples = List<Sample>()
   for index, sample in @samples {

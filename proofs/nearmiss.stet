@@ -70,3 +70,27 @@ proof fn stays_between_samples(first: Track, second: Track, listed: Encounter) {
     prove is_close_during(first, second, listed.end.micros() - 1)
   }
 }
+
+proof fn findings_are_in_range(first: Track, second: Track, found: Findings) {
+  require found.are_true(first, second)
+  claim if found.closest is some(minimum) { minimum.squared.is_in_range() }
+  claim every spell in found.spells { spell.closest.squared.is_in_range() } by {
+    reached_is_in_range(first, second, spell.closest)
+  }
+
+  if found.closest is some(minimum) { reached_is_in_range(first, second, minimum) }
+}
+
+proof fn reached_is_in_range(first: Track, second: Track, minimum: Minimum) {
+  require is_reached(first, second, minimum)
+  claim minimum.squared.is_in_range()
+
+  prove every time: Instant {
+    if is_reached_at(first, second, minimum, time) { minimum.squared.is_in_range() }
+  } by {
+    distance_is_limited(first, second, time)
+    there = squared_distance(first, second, time)
+    is_transitive(minimum.squared.value(), there, square(max_distance))
+    is_transitive(square(0), there, minimum.squared.value())
+  }
+}

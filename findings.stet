@@ -41,7 +41,6 @@ internal fn Findings.add(edit self, first: Track, second: Track, stretch: Stretc
     add_or_extend(edit @spells, spell)
   }
 
-  proof if @closest is some(so_far) { closer_is_below(first, second, so_far, minimum) }
   if is_new_closest(minimum, @closest) { @closest = minimum }
 }
 
@@ -85,7 +84,7 @@ fn separation_in(first: Track, second: Track, stretch: Stretch) -> Separation {
     }
   } by {
     legs_give_distance(first, second, stretch, apart.value(time), time)
-    stretch_is_known(first, second, stretch, time)
+    stretch_is_known(first, second, stretch, time)  // No gap begins inside a stretch.
   }
 
   apart

@@ -10,7 +10,7 @@ import ./findings {
 }
 import ./meaning {
   Instant, earliest_tick, is_closest, is_known, is_too_close, is_unknown, is_within, latest_tick,
-  outranks, square, squared_distance, stays_clear,
+  square, squared_distance, stays_clear,
 }
 import ./proofs/limits { distance_is_limited }
 import ./separation { Minimum, is_transitive, max_distance }
@@ -100,6 +100,7 @@ pub fn compare(first: Track, second: Track) -> Report {
   times = line_up(first, second)
   var found = Findings { spells: [], closest: none }
   for index, stretch in times.known {
+    // What's been found is true, and nothing in the stretches so far has been left out.
     invariant found.are_true(first, second)
     invariant every time: Instant {
       if has_stretch(times.known[..index], time) { found.account_for(first, second, time) }

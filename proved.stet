@@ -41,7 +41,6 @@ pub proof fn reports_reach_parked_time(first: Track, second: Track, time: Instan
   }
 
   parked_time_is_like_its_edge(first, second, time)
-  prove is_within(first, second, time, reach) == is_too_close(first, second, instant(edge))
 }
 
 spec fn nearer_edge(first: Track, second: Track, time: Instant) -> Int {
@@ -77,8 +76,6 @@ proof fn stands_still(track: Track, time: Instant, edge: Int) {
   require time.tick < edge <= first_tick(track) or last_tick(track) <= edge <= time.tick
   claim is_same_place(place_at(track, time), place_at(track, instant(edge)))
   claim not is_in_gap(track, time) and not is_in_gap(track, instant(edge))
-
-  if time.tick < edge { prove reached(track, time.tick) == 0 }
 }
 
 pub proof fn being_clear_is_mutual(first: Track, second: Track) {

@@ -161,7 +161,6 @@ internal fn Separation.time_within(self, reach: Int, start: Tick, end: Tick) -> 
     every tick in result.0..result.1 { @is_near_during(reach, tick) }
   } by {
     prove every tick in result.0..result.1 { @is_near_during(reach, tick) } by {
-      slopes_toward_least(self, start, end, tick)
       near_throughout(self, reach, result.0, result.1, @least_at(start, end), tick)
     }
   }

@@ -55,7 +55,6 @@ proof fn minimum_is_true(
     if time.is_in(stretch.start, stretch.end) { is_below(first, second, minimum, time) }
   } by {
     is_transitive(value, apart.value(time), squared_distance(first, second, time))
-    is_transitive(apart.value(time), squared_distance(first, second, time), value)
   }
 }
 
@@ -81,11 +80,6 @@ proof fn closer_is_below(first: Track, second: Track, earlier: Minimum, later: M
     if is_below(first, second, earlier, time) or is_below(first, second, later, time) {
       is_below(first, second, closer(earlier, later), time)
     }
-  } by {
-    there = squared_distance(first, second, time)
-    is_transitive(earlier.squared.value(), later.squared.value(), there)
-    is_transitive(there, earlier.squared.value(), later.squared.value())
-    is_transitive(earlier.squared.value(), there, later.squared.value())
   }
 }
 

@@ -14,7 +14,7 @@ pub proof fn distance_is_limited(first: Track, second: Track, time: Instant) {
   claim squared_distance(first, second, time).is_at_most(square(max_distance))
 
   stays_in_range(first, time)
-  stays_in_range(second, time)
+  stays_in_range(second, time)  // Each thing is always between two of its samples.
   places_are_near(place_at(first, time), place_at(second, time))
 }
 
@@ -59,14 +59,7 @@ proof fn axis_is_limited(p: Int, p_parts: Int, q: Int, q_parts: Int) {
   spec limit = 2 * max_coordinate * p_parts * q_parts
   claim offset * offset <= limit * limit
 
-  scaling_keeps_limit(p, max_coordinate * p_parts, q_parts)
-  scaling_keeps_limit(q, max_coordinate * q_parts, p_parts)
   squaring_keeps_limit(offset, limit)
-}
-
-proof fn scaling_keeps_limit(n: Int, limit: Int, scale: Int) {
-  require -limit <= n <= limit, scale >= 0
-  claim -limit * scale <= n * scale <= limit * scale
 }
 
 proof fn squaring_keeps_limit(n: Int, limit: Int) {

@@ -50,13 +50,6 @@ proof fn rounding_keeps_least(
   } by {
     here = squared_distance(first, second, time)
     is_transitive(value, here, square(rounded.distance.units - 1))
-    is_transitive(here, value, square(rounded.distance.units))
-    prove every other: Instant {
-      if is_below(first, second, minimum, other) { outranks(first, second, time, other) }
-    } by {
-      is_transitive(here, value, squared_distance(first, second, other))
-      is_transitive(squared_distance(first, second, other), here, value)
-    }
   }
 }
 
@@ -64,11 +57,6 @@ proof fn stays_between_samples(first: Track, second: Track, listed: Encounter) {
   require listed.happens(first, second)
   claim earliest_tick(first, second) <= listed.start.micros()
   claim listed.end.micros() <= latest_tick(first, second)
-
-  if listed.start < listed.end {
-    prove is_close_during(first, second, listed.start.micros())
-    prove is_close_during(first, second, listed.end.micros() - 1)
-  }
 }
 
 proof fn findings_are_in_range(first: Track, second: Track, found: Findings) {
@@ -77,8 +65,6 @@ proof fn findings_are_in_range(first: Track, second: Track, found: Findings) {
   claim every spell in found.spells { spell.closest.squared.is_in_range() } by {
     reached_is_in_range(first, second, spell.closest)
   }
-
-  if found.closest is some(minimum) { reached_is_in_range(first, second, minimum) }
 }
 
 proof fn reached_is_in_range(first: Track, second: Track, minimum: Minimum) {
@@ -91,6 +77,5 @@ proof fn reached_is_in_range(first: Track, second: Track, minimum: Minimum) {
     distance_is_limited(first, second, time)
     there = squared_distance(first, second, time)
     is_transitive(minimum.squared.value(), there, square(max_distance))
-    is_transitive(square(0), there, minimum.squared.value())
   }
 }

@@ -3,7 +3,7 @@
 import ../findings { is_close_during }
 import ../meaning {
   Instant, earliest_tick, instant, is_closest, is_known, is_too_close, is_unknown, is_within,
-  latest_tick, outranks, square, squared_distance,
+  latest_tick, square, squared_distance,
 }
 import ../nearmiss { Approach, Encounter, Report, Span, Track }
 import ../separation { is_transitive }
@@ -91,10 +91,8 @@ proof fn is_no_worse(first: Track, second: Track, p: Approach, q: Approach, star
         p.time <= q.time and p.distance.units <= q.distance.units
       }
     } by {
-      prove outranks(first, second, time, other) and outranks(first, second, other, time)
       here = squared_distance(first, second, time)
       is_transitive(here, squared_distance(first, second, other), square(q.distance.units))
-      within_more(first, second, time, q.distance.units, p.distance.units - 1)
     }
   }
 }
@@ -103,8 +101,6 @@ proof fn within_more(first: Track, second: Track, time: Instant, less: Int, more
   claim if less <= more and is_within(first, second, time, less) {
     is_within(first, second, time, more)
   }
-
-  is_transitive(squared_distance(first, second, time), square(less), square(more))
 }
 
 proof fn same_encounters(first: Track, second: Track, ours: [Encounter], theirs: [Encounter]) {
@@ -115,10 +111,12 @@ proof fn same_encounters(first: Track, second: Track, ours: [Encounter], theirs:
     has_encounter(first, second, ours, theirs, i)
   }
 
+  // The same goes the other way.
   prove every i in 0..theirs.size { ours.has(theirs[i]) } by {
     has_encounter(first, second, theirs, ours, i)
   }
 
+  // Both lists are in order, so having the same members makes them equal.
   same_members_sorted(ours, theirs, (one, other) => one.start < other.start)
 }
 
@@ -138,7 +136,6 @@ proof fn has_encounter(
   encounter_is_held(first, second, theirs, one, one.end.micros())
   if theirs.first_where(other => other.start <= one.start and one.end <= other.end) is some(other) {
     encounter_is_held(first, second, ours, other, other.end.micros())
-    prove one.start == other.start and one.end == other.end
     same_approach(first, second, one.closest, other.closest, one.start.micros(), one.end.micros())
   }
 }
@@ -180,10 +177,12 @@ proof fn same_gaps(first: Track, second: Track, ours: [Span], theirs: [Span]) {
     has_gap(first, second, ours, theirs, i)
   }
 
+  // The same goes the other way.
   prove every i in 0..theirs.size { ours.has(theirs[i]) } by {
     has_gap(first, second, theirs, ours, i)
   }
 
+  // Both lists are in order, so having the same members makes them equal.
   same_members_sorted(ours, theirs, (one, other) => one.start < other.start)
 }
 
@@ -196,7 +195,6 @@ proof fn has_gap(first: Track, second: Track, ours: [Span], theirs: [Span], i: I
   gap_is_held(first, second, theirs, one, one.end.micros())
   if theirs.first_where(other => other.start <= one.start and one.end <= other.end) is some(other) {
     gap_is_held(first, second, ours, other, other.end.micros())
-    prove one == other
   }
 }
 
@@ -207,15 +205,9 @@ proof fn gap_is_held(first: Track, second: Track, spans: [Span], one: Span, tick
   decreases tick - one.start.micros()
   claim any span in spans { span.start <= one.start and tick <= span.end.micros() }
 
-  if tick > one.start.micros() {
-    prove is_unknown(first, second, just_after(tick - 1))
-    prove any span in spans { span.start.micros() < tick <= span.end.micros() }
-  }
+  if tick > one.start.micros() { prove is_unknown(first, second, just_after(tick - 1)) }
 
-  if tick > one.start.micros() + 1 {
-    gap_is_held(first, second, spans, one, tick - 1)
-    prove is_unknown(first, second, instant(tick - 1))
-  }
+  if tick > one.start.micros() + 1 { gap_is_held(first, second, spans, one, tick - 1) }
 }
 
 // Nothing that makes a report right depends on the order of the tracks.
@@ -226,7 +218,6 @@ pub proof fn being_right_is_mutual(first: Track, second: Track, report: Report) 
   meaning_is_mutual(first, second)
   prove is_right_closest(second, first, report.closest)
   prove every listed in report.encounters { is_right_encounter(second, first, listed) }
-  prove every span in report.unknown { span.is_gap(second, first) }
 }
 
 pub proof fn meaning_is_mutual(first: Track, second: Track) {

@@ -195,22 +195,11 @@ spec fn is_inside(apart: Separation, reach: Int, tick: Int) -> Bool {
   not square(reach).is_at_most(apart.value(instant(tick)))
 }
 
-// The two are closing before their closest instant, and parting after it.
-proof fn slopes_toward_least(apart: Separation, start: Int, end: Int, tick: Int) {
-  require start <= tick < end
-
-  spec least = apart.least_at(start, end)
-  claim if least.is_from(tick + 1) { apart.slope(tick + 1) <= 0 }
-  claim if least.is_by(tick) { apart.slope(tick) >= 0 }
-}
-
 // If the distance doesn't fall from a tick toward another, the first is at least as near.
 proof fn near_downhill(apart: Separation, reach: Int, tick: Int, other: Int) {
   require (apart.slope(tick) >= 0 and other >= tick) or (apart.slope(tick) <= 0 and other <= tick)
   claim if is_near(apart, reach, instant(other)) { is_near(apart, reach, instant(tick)) }
   claim if is_inside(apart, reach, other) { is_inside(apart, reach, tick) }
-
-  around(apart, tick, instant(other))
 }
 
 // Things that are strictly within reach on a tick are still within it a little to either side.
@@ -226,8 +215,9 @@ proof fn near_beside(apart: Separation, reach: Int, tick: Int) {
   excess_around(apart, reach, tick, before)
   excess_around(apart, reach, tick, after)
   step_is_small(excess(apart, reach, tick), slope, a, parts)
-  prove is_near(apart, reach, before)
-  prove is_near(apart, reach, after)
+
+  // The excess is -1 or less on the tick, and so short a step can't make that up.
+  prove is_near(apart, reach, before) and is_near(apart, reach, after)
 }
 
 proof fn step_is_small(excess: Int, slope: Int, a: Int, parts: Int) {
@@ -272,6 +262,7 @@ proof fn near_throughout(
   require is_near(apart, reach, instant(exit)) or not apart.lies_past(:exit, reach, exit - 1)
   claim apart.is_near_during(reach, tick)
 
+  // Before the closest instant it's downhill from the entry, and after it, from the exit.
   if least.is_from(tick + 1) {
     prove apart.slope(entry + 1) <= 0
     near_downhill(apart, reach, tick + 1, entry + 1)

@@ -30,4 +30,5 @@
 - Two encounters that touch once their times are rounded outward are reported as one.
 - If two approaches are exactly as close, the earlier is reported.
 - If both things are parked at one end, a report stops at the outermost sample of either, though an
-  encounter that's under way there would go on for ever.
+  encounter that's under way there would go on for ever. A closest approach is never earlier than
+  the first sample, even if the two were already parked that close.

@@ -76,24 +76,40 @@ tmp/demo`, and run tmp/demo.
   candidate and each other track. Comparing two tracks of a million samples takes about a second.
 
 ## What's proved
-These hold for every call that returns, and at every fraction of a microsecond. meaning.stet defines
+These hold for tracks of any size, and at every fraction of a microsecond. meaning.stet defines
 positions, gaps and "too close" for the claims, without using the package's code.
 
+**A report,** over the time that it covers, which stops at the outermost sample:
 - Every instant at which the two are known to be too close is inside a reported encounter.
-- There are no false alarms. The two really are too close at some point in each microsecond of an
-  encounter, and at its closest approach.
+- There are no false alarms. The two really are too close at an encounter's closest approach, and
+  strictly inside each of its microseconds. So an end that falls exactly on one isn't widened.
 - Encounters are in order, and never overlap or touch, so an unbroken one is reported once.
-- Every instant in a gap, while both things are present, is in an unknown span. Every instant
-  strictly inside such a span is in a gap.
-- The report's closest approach happens, and no known distance is less, to within the rounding.
+- Every instant in a gap is in an unknown span, and every instant strictly inside such a span is in
+  a gap. The spans are in order and never overlap, and two only touch where both positions are known.
+- The report's closest approach is the least known distance, and an encounter's is the least in that
+  encounter. Distances are ranked before they're rounded, and a tie goes to the earliest.
+- Only one report meets those rules, and swapping the tracks gives an identical one.
+
+**Beyond the outermost sample,** a report lists nothing. Two things that are both parked there stay
+as far apart as they are at that sample, so they're never closer than the report's closest approach.
+If they're too close there, a reported encounter runs right up to that sample.
+
+**Being clear, and delays:**
 - `is_clear` is true exactly when no instant is too close or unknown, whichever track comes first.
   Things that it passes never touch, even if they stay parked for ever.
 - A suggested delay is a candidate that's clear of every other track, and no earlier candidate is.
-  If none is suggested, none is clear.
+  If none is suggested, none is clear. The search only fails if a candidate would move a sample out
+  of range, and no earlier one is clear.
+
+**Each call in the table ends, and no input makes it panic.** That leaves out running out of memory,
+or of stack inside Stet's `big` library. All the proofs rely on the claims of `big` and of std.
 
 ## What's only tested
-Whole reports and delays are compared with a slow model on small random tracks. That's what checks
-that swapping the tracks gives an identical report, that an encounter's own closest approach is its
-least, that ties go to the earliest, and how unknown spans are ordered and joined. Examples check
-`Sample.from_floats`, and a script runs tracks of a million samples. The calls aren't proved never
-to panic, and are tested at the limits of every range.
+Examples check how `Sample.from_floats` rounds and what it refuses, which `TrackError` a call fails
+with, and the errors' messages. Speed isn't proved. A script checks the answers for tracks of a
+million samples, and prints how long they take.
+
+The proofs can't show that meaning.stet says the right thing, so whole reports and delays are also
+compared with two slow models, on random tracks with gaps. One visits every microsecond of a tiny
+world. The other uses exact geometry, on seconds and metres, on animation frames and sea voyages,
+and at the limits of every range.

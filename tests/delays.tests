@@ -46,3 +46,11 @@ test "a delay past the end of time is refused if it's reached" {
   expect first_clear_delay(north(), [east()], [endless, 2s]) == 2s
   expect first_clear_delay(north(), [east()], [endless, 0s]) fails :time_out_of_range(1)
 }
+
+// Visiting the whole route for each candidate would take several times the limit on a test.
+test "a long route is searched quickly past a thing that's only there briefly" {
+  route = path(1, List.filled_by(1_000_000, step => Sample(step * 100ms, 0, 0)))
+  visitor = path(1, [Sample(1000s, 0, 0), Sample(1001s, 0, 0)])
+  delays = List.filled_by(20_001, step => step * 100ms)
+  expect first_clear_delay(route, [visitor], delays) == 1001.1s
+}

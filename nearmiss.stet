@@ -12,6 +12,7 @@ import ./meaning {
   Instant, earliest_tick, is_closest, is_known, is_too_close, is_unknown, is_within, latest_tick,
   square, squared_distance, stays_clear,
 }
+import ./overlap { delayed_beside }
 import ./proofs/limits { distance_is_limited }
 import ./separation { Minimum, is_transitive, max_distance }
 import ./timeline { are_separate, has_span, has_stretch, line_up }
@@ -189,8 +190,8 @@ pub fn first_clear_delay(track: Track, others: [Track], candidates: [Duration]) 
   claim terminates
 
   for delay in candidates.sorted() {
-    delayed = track.delayed(delay)
-    if others.all(other => is_clear(delayed, other)) { return delay }
+    track.check_delay(delay)
+    if others.all(other => is_clear(delayed_beside(track, delay, other), other)) { return delay }
   }
 
   none

@@ -87,13 +87,11 @@ fn shared_time(first: Track, second: Track) -> Span? {
   claim if result is some(span) { span.start <= span.end }
 
   earliest = min(first.samples[0].time, second.samples[0].time)
-  latest = max(last_time(first), last_time(second))
+  latest = max(first.last_time(), second.last_time())
   start = max(arrival(first, earliest), arrival(second, earliest))
   end = min(departure(first, latest), departure(second, latest))
   if start <= end { Span { start, end } } else { none }
 }
-
-fn last_time(track: Track) -> Duration { track.samples[track.samples.size - 1].time }
 
 fn arrival(track: Track, earliest: Duration) -> Duration {
   match track.before {
@@ -104,7 +102,7 @@ fn arrival(track: Track, earliest: Duration) -> Duration {
 
 fn departure(track: Track, latest: Duration) -> Duration {
   match track.after {
-    :absent => last_time(track)
+    :absent => track.last_time()
     :parked => latest
   }
 }

@@ -115,15 +115,54 @@ pub fn Track.delayed(self, delay: Duration) -> Track fails TrackError {
   claim never panics
   claim terminates
 
-  var samples = List<Sample>()
-  for index, sample in @samples {
-    // Adding the Durations themselves would clamp, and change the motion.
-    time = Duration.checked_from_micros(sample.time.micros() + delay.micros())
-      else fail :time_out_of_range(index)
-    samples.push(Sample { ..sample, time })
-  }
+  @check_delay(delay)
+  @delayed_part(delay, 0, @samples.size)
+}
 
-  Track { ..self, samples }
+// Fails if the delay would move a sample out of range, and names the first such sample.
+internal fn Track.check_delay(self, delay: Duration) fails TrackError {
+  claim succeeds == @allows(delay)
+
+  if not can_delay(@samples[0], delay) { fail :time_out_of_range(0) }
+
+  // Times increase, so any others that don't fit are at the end.
+  index = @samples.partition_point(sample => can_delay(sample, delay))
+  if index < @samples.size { fail :time_out_of_range(index) }
+}
+
+// Adding the Durations themselves would clamp, and change the motion.
+fn can_delay(sample: Sample, delay: Duration) -> Bool {
+  Duration.checked_from_micros(sample.time.micros() + delay.micros()) is not none
+}
+
+// Delays the samples in `start..end`, and leaves out the rest.
+internal fn Track.delayed_part(self, delay: Duration, start: Size, end: Size) -> Track {
+  proved require start < end <= @samples.size, @allows(delay)
+  claim result.is_part_of(self, delay, start, end)
+
+  samples = @samples[start..end].map(sample => Sample { ..sample, time: sample.time + delay })
+  Track { samples, radius: @radius, max_gap: @max_gap, before: @before, after: @after }
+}
+
+internal spec fn Track.allows(self, delay: Duration) -> Bool {
+  every sample in @samples { (sample.time.micros() + delay.micros()).abs() <= 1 << 60 }
+}
+
+internal spec fn Track.is_part_of(
+  self,
+  whole: Track,
+  delay: Duration,
+  start: Int,
+  end: Int,
+) -> Bool {
+  @radius == whole.radius
+    and @max_gap == whole.max_gap
+    and @before == whole.before
+    and @after == whole.after
+    and 0 <= start
+    and end <= whole.samples.size
+    and @samples.size == end - start
+    and every i, sample in @samples { is_shifted(whole.samples[start + i], delay, sample) }
 }
 
 spec fn is_shifted(original: Sample, delay: Duration, shifted: Sample) -> Bool {
@@ -132,6 +171,8 @@ spec fn is_shifted(original: Sample, delay: Duration, shifted: Sample) -> Bool {
     and shifted.y == original.y
     and shifted.z == original.z
 }
+
+internal fn Track.last_time(self) -> Duration { @samples[@samples.size - 1].time }
 
 // Straight, steady motion between two samples. For a parked thing, the two are the same sample.
 internal data Leg { from: Sample, to: Sample }

@@ -45,3 +45,13 @@ test "a delay past the end of time is refused" {
   track = Track.new([Sample(0s, 0, 0), Sample(1us, 1, 0)], 1, none)
   expect track.delayed((1 << 60) * 1us) fails :time_out_of_range(1)
 }
+
+test "a refused delay names the first sample that doesn't fit" {
+  track = Track.new([-2s, -1s, 0s, 1s, 2s].map(time => Sample(time, 0, 0)), 1, none)
+  limit = (1 << 60) * 1us
+  expect track.delayed(limit - 2s) succeeds
+  expect track.delayed(limit - 1s) fails :time_out_of_range(4)
+  expect track.delayed(limit) fails :time_out_of_range(3)
+  expect track.delayed(2s - limit) succeeds
+  expect track.delayed(-limit) fails :time_out_of_range(0)
+}

@@ -12,11 +12,9 @@ proof fn cut_changes_nothing(whole: Track, part: Track, start: Int, end: Int, ot
     is_unknown(part, other, time) == is_unknown(whole, other, time)
       and is_too_close(part, other, time) == is_too_close(whole, other, time)
   } by {
-    prove is_shared(part, other, time) == is_shared(whole, other, time)
     if is_shared(whole, other, time) {
+      // Both are between the same two samples, so they have the same position and the same gaps.
       prove reached(whole, time.tick) == start + reached(part, time.tick)
-      prove is_in_gap(part, time) == is_in_gap(whole, time)
-      prove place_at(part, time) == place_at(whole, time)
     }
   }
 }

@@ -69,9 +69,12 @@ tmp/demo`, and run tmp/demo.
   from 8s to 10s, though it stays there. So if both things are parked at one end, take an encounter
   that reaches the outermost sample there as having no end, or no start.
 - **Numbers.** Times are Durations from any origin that the tracks share. Lengths are decimals with
-  six places, in any one unit, up to 10¹² either way. `Length.from_float(r, :ceiling)` makes a radius
-  from a float. The arithmetic is exact, and only the answers are rounded: an encounter outward to
-  whole microseconds, an approach's time down, and its distance up to a millionth.
+  six places, in any one unit, up to 10¹² either way. The arithmetic is exact, and only the answers
+  are rounded: an encounter outward to whole microseconds, an approach's time down, and its distance
+  up to a millionth.
+- **Lengths from outside.** Passing a negative radius, or a length beyond 10¹², panics at your call.
+  `Radius.of(length)` and `Coordinate.of(length)` return none instead. To make a radius from a
+  float, write `Radius.of(try Length.from_float(r, :ceiling))`.
 - **Speed.** The work is linear in the samples that overlap, and a search repeats it for each
   candidate and each other track. Comparing two tracks of a million samples takes about a second.
 
@@ -101,8 +104,9 @@ If they're too close there, a reported encounter runs right up to that sample.
   If none is suggested, none is clear. The search only fails if a candidate would move a sample out
   of range, and no earlier one is clear.
 
-**Each call in the table ends, and no input makes it panic.** That leaves out running out of memory,
-or of stack inside Stet's `big` library. All the proofs rely on the claims of `big` and of std.
+**Each call in the table ends, and doesn't panic, if its radii and coordinates are in range.** That
+leaves out running out of memory, or of stack inside Stet's `big` library. All the proofs rely on
+the claims of `big` and of std.
 
 ## What's only tested
 Examples check how `Sample.from_floats` rounds and what it refuses, which `TrackError` a call fails

@@ -11,6 +11,10 @@ pub type Radius = Length where 0 <= it <= 1_000_000_000_000
 pub data Sample { time: Duration, x: Coordinate, y: Coordinate, z: Coordinate }
 
 pub fn Sample.new(time: Duration, x: Coordinate, y: Coordinate, z: Coordinate = 0) -> Sample {
+  claim result.time == time and result.x == x and result.y == y and result.z == z
+  claim never panics
+  claim terminates
+
   Sample { time, x, y, z }
 }
 

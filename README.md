@@ -59,7 +59,8 @@ tmp/demo`, and run tmp/demo.
 - **Too close** means no farther apart than the two radii added together, so touching counts.
 - **Gaps.** Between two samples that are more than `max_gap` apart, the position is unknown. No
   encounter or approach is guessed there, so `closest` only covers the known times. Pass `none` to
-  trust the motion between all samples.
+  trust the motion between all samples. If times are rounded from floats, add `1us` to the limit:
+  at 30 frames a second, every third step rounds to more than 1/30 s.
 - **Before and after its samples,** a thing is `:absent` and can't be hit, unless you say that it's
   `:parked` at that end. Say so for a robot, or a suggested delay may drive through one that's
   waiting or has finished.

@@ -8,9 +8,10 @@
 - **Is touching an encounter?** Here it is: a distance of exactly the two radii added together is
   too close. Otherwise two points with no radius could never meet.
 - **Should a report mark an encounter that never ends?** When two things stay parked too close, its
-  `end` is the last sample, and the caller has to work out that they don't part then. The same goes
-  for its `start`. A flag on `Encounter`, or an end at the limit of Duration, would say so, but
-  would change what callers get today.
+  `end` is the last sample, as if they parted then. A caller can't work that out from the report,
+  since two things that do part in the last microsecond can get an identical one. The same goes for
+  its `start`. Making `start` and `end` optional would force callers to handle it, and a flag on
+  `Encounter` would only let them. Either would change what callers get today.
 
 ## Rules that must always hold
 1. If two things come too close, even for an instant between samples, I'm told.

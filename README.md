@@ -67,8 +67,9 @@ tmp/demo`, and run tmp/demo.
 - **A report stops at the outermost sample.** It covers the time when both things are present, from
   the earliest sample of either track to the latest. Say that a robot of radius 1 drives from
   (10, 0) at 0s to (0, 0) at 10s, and parks on a parked post of radius 1. It's reported as too close
-  from 8s to 10s, though it stays there. So if both things are parked at one end, take an encounter
-  that reaches the outermost sample there as having no end, or no start.
+  from 8s to 10s, though it stays there. So if both things are parked at one end, an encounter that
+  reaches the outermost sample there may have no end, or no start. The report doesn't say, since
+  rounding also takes an encounter up to that sample if it stops less than a microsecond short.
 - **Numbers.** Times are Durations from any origin that the tracks share. Lengths are decimals with
   six places, in any one unit, up to 10¹² either way. The arithmetic is exact, and only the answers
   are rounded: an encounter outward to whole microseconds, an approach's time down, and its distance

@@ -64,6 +64,13 @@ test "an encounter of two parked things stops at the outermost sample of either"
   expect compare(leaves, post(1).delayed(-1m)).closest == Approach { time: -1m, distance: 0 }
 }
 
+test "a report doesn't tell parking in reach from leaving in the last microsecond" {
+  stays = Track.new([Sample(0s, -10, 0), Sample(4s, 2, 0)], 1, none, after: :parked)
+  leaves = Track.new([Sample(0s, -10, 0), Sample(4s, 2.000001, 0)], 1, none, after: :parked)
+  expect times(compare(stays, post(1))) == [(2.666666s, 4s)]
+  expect compare(leaves, post(1)) == compare(stays, post(1))
+}
+
 test "a gap is unknown, and breaks an encounter" {
   samples = [0s, 1s, 5s, 9s, 10s].map(time => Sample(time, 0, 0))
   report = compare(post(1), Track.new(samples, 1, max_gap: 2s))

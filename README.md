@@ -78,16 +78,19 @@ tmp/demo`, and run tmp/demo.
   `Radius.of(length)` and `Coordinate.of(length)` return none instead. To make a radius from a
   float, write `Radius.of(try Length.from_float(r, :ceiling))`.
 - **Speed.** The work is linear in the samples that overlap, and a search repeats it for each
-  candidate and each other track. Comparing two tracks of a million samples takes about a second.
+  candidate and each other track, even if the conflict comes early. A parked thing overlaps all of
+  the other's samples on that side. Comparing two tracks of a million samples takes a second or two.
 
 ## What's proved
-These hold for tracks of any size, and at every fraction of a microsecond. meaning.stet defines
-positions, gaps and "too close" for the claims, without using the package's code.
+These hold for tracks of any size, and at every fraction of a microsecond. They're about the samples
+that a track holds, so about floats only once those are rounded. meaning.stet defines positions,
+gaps and "too close" for the claims, without using the package's code.
 
 **A report,** over the time that it covers, which stops at the outermost sample:
 - Every instant at which the two are known to be too close is inside a reported encounter.
 - There are no false alarms. The two really are too close at an encounter's closest approach, and
-  strictly inside each of its microseconds. So an end that falls exactly on one isn't widened.
+  at some instant strictly inside each of its microseconds. So an end that falls exactly on one
+  isn't widened, and two encounters are only joined if they touch once they're rounded.
 - Encounters are in order, and never overlap or touch, so an unbroken one is reported once.
 - Every instant in a gap is in an unknown span, and every instant strictly inside such a span is in
   a gap. The spans are in order and never overlap, and two only touch where both positions are known.
@@ -113,7 +116,8 @@ the claims of `big` and of std.
 ## What's only tested
 Examples check how `Sample.from_floats` rounds and what it refuses, which `TrackError` a call fails
 with, and the errors' messages. Speed isn't proved. A script checks the answers for tracks of a
-million samples, and prints how long they take.
+million samples, and prints how long they take. Another fails if a call is slowed by samples that
+overlap nothing.
 
 The proofs can't show that meaning.stet says the right thing, so whole reports and delays are also
 compared with two slow models, on random tracks with gaps. One visits every microsecond of a tiny

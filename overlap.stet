@@ -3,8 +3,7 @@
 part proofs/overlap
 
 import ./meaning {
-  Instant, first_tick, is_in_gap, is_shared, is_too_close, is_unknown, last_tick, place_at, reached,
-  squared_distance, stays_clear, tick_of,
+  Instant, first_tick, is_shared, is_too_close, is_unknown, last_tick, reached, stays_clear,
 }
 import ./tracks { Track }
 

@@ -134,7 +134,7 @@ internal fn Track.check_delay(self, delay: Duration) fails TrackError {
   if index < @samples.size { fail :time_out_of_range(index) }
 }
 
-// Adding the Durations themselves would clamp, and change the motion.
+// Adding a delay that doesn't fit would clamp the time, and change the motion.
 fn can_delay(sample: Sample, delay: Duration) -> Bool {
   Duration.checked_from_micros(sample.time.micros() + delay.micros()) is not none
 }

@@ -91,7 +91,7 @@ fn separation_in(first: Track, second: Track, stretch: Stretch) -> Separation {
 }
 
 // The distance at which the two touch, in a Length's units.
-fn reach(first: Track, second: Track) -> Int { first.radius.units + second.radius.units }
+internal fn reach(first: Track, second: Track) -> Int { first.radius.units + second.radius.units }
 
 // The claims above are written in terms of these definitions.
 

@@ -13,6 +13,7 @@ import ./meaning {
   square, squared_distance, stays_clear,
 }
 import ./overlap { delayed_beside }
+import ./parking { end_parked_too_close, start_parked_too_close }
 import ./proofs/limits { distance_is_limited }
 import ./separation { Minimum, is_transitive, max_distance }
 import ./timeline { are_separate, has_span, has_stretch, line_up }
@@ -35,7 +36,15 @@ pub data Approach { time: Duration, distance: Length }
 // An unbroken time in which the distance is at most the two radii added together. Its start is
 // rounded down to a microsecond and its end is rounded up, so it covers the whole encounter, as far
 // as the outermost samples.
-pub data Encounter { start: Duration, end: Duration, closest: Approach }
+pub data Encounter {
+  start: Duration,
+  end: Duration,
+  closest: Approach,
+  // The two had always been parked too close, so `start` is only the earliest sample of either.
+  has_no_start: Bool = false,
+  // The two stay parked too close for ever, so `end` is only the latest sample of either.
+  has_no_end: Bool = false,
+}
 
 pub data Report {
   // This only covers the times when both positions are known, and is none if there aren't any.
@@ -47,8 +56,8 @@ pub data Report {
 }
 
 // Compares two tracks while both things are present, from the earliest sample of either to the
-// latest. If both are parked beyond that, an encounter that's under way there goes on for ever,
-// though it's reported as stopping at that sample. The order of the tracks makes no difference.
+// latest. If both are parked beyond that, an encounter that's under way there is marked as having
+// no start or no end. The order of the tracks makes no difference.
 pub fn compare(first: Track, second: Track) -> Report {
   // No encounter is missed, invented or split.
   claim every time: Instant {
@@ -118,7 +127,8 @@ pub fn compare(first: Track, second: Track) -> Report {
     rounding_keeps_least(first, second, exact, rounded, start, end)
   }
 
-  encounters = found.spells.map(encounter)
+  var encounters = found.spells.map(encounter)
+  mark_endless(edit encounters, first, second)
   prove every i, listed in encounters { listed.happens(first, second) } by {
     rounding_keeps_approach(first, second, found.spells[i].closest, listed.closest)
   }
@@ -147,6 +157,18 @@ fn encounter(spell: Spell) -> Encounter {
   claim rounds(spell.closest, result.closest)
 
   Encounter { start: spell.start * 1us, end: spell.end * 1us, closest: approach(spell.closest) }
+}
+
+// If the two are parked too close at one end, they're too close at the outermost sample there, so
+// that's part of the outermost encounter. Its times can't tell us, since they're rounded outward.
+fn mark_endless(edit encounters: List<Encounter>, first: Track, second: Track) {
+  if edit encounters.first() is some(earliest) {
+    earliest.has_no_start = start_parked_too_close(first, second)
+  }
+
+  if edit encounters.last() is some(latest) {
+    latest.has_no_end = end_parked_too_close(first, second)
+  }
 }
 
 // Returns true if the two are known to stay clear for all the time that they share. Touching isn't

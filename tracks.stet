@@ -176,7 +176,8 @@ spec fn is_shifted(original: Sample, delay: Duration, shifted: Sample) -> Bool {
     and shifted.z == original.z
 }
 
-internal fn Track.last_time(self) -> Duration { @samples[@samples.size - 1].time }
+internal fn Track.last_sample(self) -> Sample { @samples[@samples.size - 1] }
+internal fn Track.last_time(self) -> Duration { @last_sample().time }
 
 // Straight, steady motion between two samples. For a parked thing, the two are the same sample.
 internal data Leg { from: Sample, to: Sample }

@@ -1,4 +1,4 @@
-import nearmiss { Approach, Length, Report, Sample, Span, Track, compare }
+import nearmiss { Approach, Encounter, Length, Report, Sample, Span, Track, compare }
 import ./helpers { path, post }
 
 fn times(report: Report) -> List<(Duration, Duration)> {
@@ -64,11 +64,15 @@ test "an encounter of two parked things stops at the outermost sample of either"
   expect compare(leaves, post(1).delayed(-1m)).closest == Approach { time: -1m, distance: 0 }
 }
 
-test "a report doesn't tell parking in reach from leaving in the last microsecond" {
+test "only the mark tells parking in reach from leaving in the last microsecond" {
   stays = Track.new([Sample(0s, -10, 0), Sample(4s, 2, 0)], 1, none, after: :parked)
   leaves = Track.new([Sample(0s, -10, 0), Sample(4s, 2.000001, 0)], 1, none, after: :parked)
   expect times(compare(stays, post(1))) == [(2.666666s, 4s)]
-  expect compare(leaves, post(1)) == compare(stays, post(1))
+
+  unmarked = compare(leaves, post(1))
+  expect not unmarked.encounters[0].has_no_end
+  marked = unmarked.encounters.map(encounter => Encounter { ..encounter, has_no_end: true })
+  expect compare(stays, post(1)) == Report { ..unmarked, encounters: marked }
 }
 
 test "a gap is unknown, and breaks an encounter" {

@@ -175,6 +175,20 @@ fn pieces(a: Track, b: Track) -> List<Span> {
   spans
 }
 
+fn begin_together(a: Track, b: Track, reach: Int) -> Bool {
+  a.before == :parked and b.before == :parked and are_near(a.samples[0], b.samples[0], reach)
+}
+
+fn finish_together(a: Track, b: Track, reach: Int) -> Bool {
+  (p, q) = (a.samples[a.samples.size - 1], b.samples[b.samples.size - 1])
+  a.after == :parked and b.after == :parked and are_near(p, q, reach)
+}
+
+fn are_near(p: Sample, q: Sample, reach: Int) -> Bool {
+  offset = vector(p).minus(vector(q))
+  small(root_up(dot(offset, offset))) <= reach
+}
+
 pub fn geometric_report(a: Track, b: Track) -> Report {
   reach = a.radius.units + b.radius.units
   var readings = List<Reading>(), near = List<Span>(), unknown = List<Span>()
@@ -196,7 +210,13 @@ pub fn geometric_report(a: Track, b: Track) -> Report {
 
   encounters = near.map(span => {
     inside = readings.filter(reading => span.start <= reading.time <= span.end)
-    Encounter { start: span.start, end: span.end, closest: closest(inside) else panic("it's near") }
+    Encounter {
+      start: span.start,
+      end: span.end,
+      closest: closest(inside) else panic("it's near"),
+      has_no_start: span == near.first() and begin_together(a, b, reach),
+      has_no_end: span == near.last() and finish_together(a, b, reach),
+    }
   })
 
   Report { closest: closest(readings), encounters, unknown }

@@ -105,13 +105,20 @@ fn closest(readings: [Reading]) -> Approach? {
   Approach { time: best.tick * 1us, distance: Length.units(distance) }
 }
 
+fn is_near_at(a: Track, b: Track, tick: Int) -> Bool {
+  offset = minus(position(a, tick), position(b, tick))
+  reach = (a.radius.units + b.radius.units) * parts
+  is_present(a, tick) and is_present(b, tick) and dot(offset, offset) <= reach * reach
+}
+
 fn model_report(a: Track, b: Track) -> Report {
   reach = a.radius.units + b.radius.units
   var readings = List<Reading>(), near = List<Span>(), unknown = List<Span>()
+  first = min(first_tick(a), first_tick(b))
   last = max(last_tick(a), last_tick(b))
 
   // Visits each tick, and then the time between it and the next.
-  for tick in min(first_tick(a), first_tick(b))..=last {
+  for tick in first..=last {
     for end in tick..=min(tick + 1, last) {
       if not [tick, end].all(time => is_present(a, time) and is_present(b, time)) { continue }
       span = Span { start: tick * 1us, end: end * 1us }
@@ -136,9 +143,16 @@ fn model_report(a: Track, b: Track) -> Report {
     }
   }
 
+  // Nothing moves beyond the outermost samples, so one tick there stands for all the rest.
   encounters = near.map(span => {
     inside = readings.filter(each_one => span.start <= each_one.tick * 1us <= span.end)
-    Encounter { start: span.start, end: span.end, closest: closest(inside) else panic("it's near") }
+    Encounter {
+      start: span.start,
+      end: span.end,
+      closest: closest(inside) else panic("it's near"),
+      has_no_start: span.start == first * 1us and is_near_at(a, b, first - 1),
+      has_no_end: span.end == last * 1us and is_near_at(a, b, last + 1),
+    }
   })
 
   Report { closest: closest(readings), encounters, unknown }

@@ -93,4 +93,6 @@ test "each scale's random tracks give every kind of report" {
   expect reports.count(report => report.encounters.size > 1) >= 5
   expect reports.count(report => report.unknown.size > 1) >= 5
   expect reports.count(report => report.encounters.size > 0 and report.unknown.size > 0) >= 5
+  expect reports.any(report => report.encounters.any(encounter => encounter.has_no_start))
+  expect reports.any(report => report.encounters.any(encounter => encounter.has_no_end))
 }

@@ -6,7 +6,16 @@ new track clear.
 Add it to your project with `stet add PATH/TO/THIS/FOLDER local/nearmiss`, and then:
 
 ```stet
-import local/nearmiss { Sample, Track, compare, first_clear_delay }
+import local/nearmiss { Encounter, Sample, Track, compare, first_clear_delay }
+
+fn describe(encounter: Encounter) -> Text {
+  match (encounter.has_no_start, encounter.has_no_end) {
+    (false, false) => "too close from {encounter.start} to {encounter.end}"
+    (false, true) => "too close for ever from {encounter.start}"
+    (true, false) => "too close at all times until {encounter.end}"
+    (true, true) => "too close at all times"
+  }
+}
 
 fn main() {
   // Two robots cross at right angles. Each stands still before it starts and after it arrives.
@@ -28,9 +37,7 @@ fn main() {
 
   report = compare(east, north)
   for gap in report.unknown { Console.print("unknown from {gap.start} to {gap.end}") }
-  for encounter in report.encounters {
-    Console.print("too close from {encounter.start} to {encounter.end}")
-  }
+  for encounter in report.encounters { Console.print(describe(encounter)) }
 
   match first_clear_delay(north, [east], [0s, 1s, 2s, 3s]) {
     some(delay) => Console.print("start {delay} later")
@@ -52,7 +59,7 @@ tmp/demo`, and run tmp/demo.
 | `Sample(time, x, y, z = 0)` | A position at a time. `Sample.from_floats(seconds, x, y, z = 0.0)` rounds floats, and returns none for one that's NaN or out of range. |
 | `Track.new(samples, radius, max_gap, before = :absent, after = :absent)` | Joins samples by straight, steady motion. It fails if there are none, if their times don't strictly increase, or if `max_gap` is negative. |
 | `track.delayed(delay)` | The same motion, started later, or earlier if the delay is negative. It fails if a time would leave the range of a Duration. |
-| `compare(a, b)` | A `Report`, with the `closest` approach, the `encounters` and the `unknown` spans. Each encounter has a `start`, an `end` and its own `closest`. An approach has a `time` and a `distance` between centres. |
+| `compare(a, b)` | A `Report`, with the `closest` approach, the `encounters` and the `unknown` spans. Each encounter has a `start`, an `end`, its own `closest`, and the marks `has_no_start` and `has_no_end`. An approach has a `time` and a `distance` between centres. |
 | `is_clear(a, b)` | True if there's no encounter and nothing is unknown. An empty list of encounters doesn't show that by itself. |
 | `first_clear_delay(track, others, candidates)` | The earliest candidate at which `track` is clear of all the others, or none. It fails if a delay that it tries does. |
 
@@ -65,11 +72,16 @@ tmp/demo`, and run tmp/demo.
   `:parked` at that end. Say so for a robot, or a suggested delay may drive through one that's
   waiting or has finished.
 - **A report stops at the outermost sample.** It covers the time when both things are present, from
-  the earliest sample of either track to the latest. Say that a robot of radius 1 drives from
-  (10, 0) at 0s to (0, 0) at 10s, and parks on a parked post of radius 1. It's reported as too close
-  from 8s to 10s, though it stays there. So if both things are parked at one end, an encounter that
-  reaches the outermost sample there may have no end, or no start. The report doesn't say, since
-  rounding also takes an encounter up to that sample if it stops less than a microsecond short.
+  the earliest sample of either track to the latest.
+- **An encounter may have no end, or no start.** If both things are parked after their last samples,
+  and are too close where they finally stand, the last encounter is marked `has_no_end`. If both are
+  parked before their first samples, and are too close there, the first is marked `has_no_start`.
+  One encounter can have both marks, even if it's a single instant. Its `start` and `end` still stop
+  at the outermost samples, so check the marks before you use them. Say that a robot of radius 1
+  drives from (10, 0) at 0s to (0, 0) at 10s, and parks on a parked post of radius 1. That's an
+  encounter from 8s to 10s, marked `has_no_end`: it needs another parking place, and not a delay.
+  The marks follow the exact positions, so an encounter isn't marked if it only reaches the
+  outermost sample by rounding, or if it stops at a gap or because either thing is absent.
 - **Numbers.** Times are Durations from any origin that the tracks share. Lengths are decimals with
   six places, in any one unit, up to 10¹² either way. The arithmetic is exact, and only the answers
   are rounded: an encounter outward to whole microseconds, an approach's time down, and its distance

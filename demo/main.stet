@@ -1,7 +1,7 @@
 // Plans a cart's trip across a warehouse, past a forklift and a cleaning robot. Distances are in
 // metres.
 
-import nearmiss { Sample, Track, compare, first_clear_delay }
+import nearmiss { Encounter, Sample, Track, compare, first_clear_delay }
 
 // Drives east along the main aisle, and stops for a while at the crossing.
 fn forklift() -> Track {
@@ -27,6 +27,15 @@ fn cart() -> Track {
   Track.new([Sample(0s, 0, -6), Sample(14s, 0, 8)], radius: 0.5, max_gap: none, after: :parked)
 }
 
+fn describe(encounter: Encounter) -> Text {
+  match (encounter.has_no_start, encounter.has_no_end) {
+    (false, false) => "too close from {encounter.start} to {encounter.end}"
+    (false, true) => "too close for ever from {encounter.start}"
+    (true, false) => "too close at all times until {encounter.end}"
+    (true, true) => "too close at all times"
+  }
+}
+
 fn print_report(title: Str, first: Track, second: Track) {
   report = compare(first, second)
   Console.print(title)
@@ -34,10 +43,7 @@ fn print_report(title: Str, first: Track, second: Track) {
     Console.print("  closest known approach: {closest.distance} m at {closest.time}")
   }
 
-  for encounter in report.encounters {
-    Console.print("  too close from {encounter.start} to {encounter.end}")
-  }
-
+  for encounter in report.encounters { Console.print("  {describe(encounter)}") }
   for gap in report.unknown { Console.print("  unknown from {gap.start} to {gap.end}") }
 }
 

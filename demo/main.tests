@@ -1,3 +1,4 @@
+import nearmiss { Coordinate }
 import system { FakeLog, FakeStdout }
 
 test "the cart waits for the forklift, and then for the cleaner's gap to end" {
@@ -13,4 +14,18 @@ test "the cart waits for the forklift, and then for the cleaner's gap to end" {
     "  unknown from 4s to 12s",
     "Start the cart 12s later.",
   ]
+}
+
+fn crate_at(x: Coordinate) -> Track {
+  Track.new([Sample(0s, x, 0)], radius: 1, max_gap: none, before: :parked, after: :parked)
+}
+
+test "an encounter isn't given a start or an end that it doesn't have" {
+  (first, second, expected) = each(
+    (forklift(), crate_at(10), "too close for ever from 12s"),
+    (forklift(), crate_at(-10), "too close at all times until 1s"),
+    (crate_at(0), crate_at(1), "too close at all times"),
+  )
+
+  expect compare(first, second).encounters.map(describe) == [expected]
 }

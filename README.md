@@ -108,11 +108,16 @@ gaps and "too close" for the claims, without using the package's code.
   a gap. The spans are in order and never overlap, and two only touch where both positions are known.
 - The report's closest approach is the least known distance, and an encounter's is the least in that
   encounter. Distances are ranked before they're rounded, and a tie goes to the earliest.
-- Only one report meets those rules, and swapping the tracks gives an identical one.
+- An encounter is marked `has_no_end` exactly when the two are known to be too close at its `end`
+  and for ever after, and `has_no_start` exactly when they are at its `start` and at all times
+  before. Only the last encounter can have no end, and only the first can have no start.
+- Only one report meets those rules, and swapping the tracks gives an identical one, marks included.
 
 **Beyond the outermost sample,** a report lists nothing. Two things that are both parked there stay
 as far apart as they are at that sample, so they're never closer than the report's closest approach.
-If they're too close there, a reported encounter runs right up to that sample.
+If they're too close there, a reported encounter runs right up to that sample. If from some time on
+they stay too close for ever, there's an encounter marked `has_no_end`, and if until some time they
+had always been, there's one marked `has_no_start`.
 
 **Being clear, and delays:**
 - `is_clear` is true exactly when no instant is too close or unknown, whichever track comes first.

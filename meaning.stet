@@ -131,6 +131,27 @@ pub spec fn is_too_close(a: Track, b: Track, time: Instant) -> Bool {
   is_known(a, b, time) and is_within(a, b, time, a.radius.units + b.radius.units)
 }
 
+// The same, but at any time, even beyond the outermost samples.
+pub spec fn is_in_contact(a: Track, b: Track, time: Instant) -> Bool {
+  is_present(a, time)
+    and is_present(b, time)
+    and not is_in_gap(a, time)
+    and not is_in_gap(b, time)
+    and is_within(a, b, time, a.radius.units + b.radius.units)
+}
+
+pub spec fn is_always_close_until(a: Track, b: Track, tick: Int) -> Bool {
+  every time: Instant {
+    if time.is_by(tick) { is_in_contact(a, b, time) }
+  }
+}
+
+pub spec fn is_always_close_from(a: Track, b: Track, tick: Int) -> Bool {
+  every time: Instant {
+    if time.is_from(tick) { is_in_contact(a, b, time) }
+  }
+}
+
 // The two are no closer at `other` than at `time`. If `other` is in an earlier microsecond, they're
 // farther apart.
 pub spec fn outranks(a: Track, b: Track, time: Instant, other: Instant) -> Bool {

@@ -9,14 +9,15 @@ import ./findings {
   spell_has_its_least,
 }
 import ./meaning {
-  Instant, earliest_tick, is_closest, is_known, is_too_close, is_unknown, is_within, latest_tick,
-  square, squared_distance, stays_clear,
+  Instant, earliest_tick, instant, is_always_close_from, is_always_close_until, is_closest,
+  is_in_contact, is_known, is_too_close, is_unknown, is_within, latest_tick, square,
+  squared_distance, stays_clear,
 }
 import ./overlap { delayed_beside }
 import ./parking { end_parked_too_close, start_parked_too_close }
 import ./proofs/limits { distance_is_limited }
 import ./separation { Minimum, is_transitive, max_distance }
-import ./timeline { are_separate, has_span, has_stretch, line_up }
+import ./timeline { are_separate, has_span, has_stretch, just_after, line_up }
 import ./tracks
 
 pub type Length = tracks.Length
@@ -78,6 +79,12 @@ pub fn compare(first: Track, second: Track) -> Report {
     stays_between_samples(first, second, listed)
   }
 
+  // An encounter is marked exactly when it has no start or no end, which only the outermost can.
+  claim every listed in result.encounters { listed.has_right_marks(first, second) }
+  claim every i in 1..result.encounters.size {
+    not result.encounters[i - 1].has_no_end and not result.encounters[i].has_no_start
+  }
+
   // The unknown spans hold the gaps and nothing else, in order, with none repeated or split.
   claim every time: Instant {
     if is_unknown(first, second, time) { has_span(result.unknown, time) }
@@ -128,7 +135,6 @@ pub fn compare(first: Track, second: Track) -> Report {
   }
 
   var encounters = found.spells.map(encounter)
-  mark_endless(edit encounters, first, second)
   prove every i, listed in encounters { listed.happens(first, second) } by {
     rounding_keeps_approach(first, second, found.spells[i].closest, listed.closest)
   }
@@ -141,6 +147,7 @@ pub fn compare(first: Track, second: Track) -> Report {
     rounding_keeps_least(first, second, spell.closest, listed.closest, spell.start, spell.end)
   }
 
+  mark_endless(edit encounters, first, second)
   Report { closest, encounters, unknown: times.unknown }
 }
 
@@ -155,6 +162,7 @@ fn encounter(spell: Spell) -> Encounter {
   proved require spell.closest.squared.is_in_range()
   claim result.start.micros() == spell.start and result.end.micros() == spell.end
   claim rounds(spell.closest, result.closest)
+  claim not result.has_no_start and not result.has_no_end
 
   Encounter { start: spell.start * 1us, end: spell.end * 1us, closest: approach(spell.closest) }
 }
@@ -162,6 +170,20 @@ fn encounter(spell: Spell) -> Encounter {
 // If the two are parked too close at one end, they're too close at the outermost sample there, so
 // that's part of the outermost encounter. Its times can't tell us, since they're rounded outward.
 fn mark_endless(edit encounters: List<Encounter>, first: Track, second: Track) {
+  proved require are_the_encounters(first, second, encounters)
+  proved require every listed in encounters { not listed.has_no_start and not listed.has_no_end }
+  claim encounters.size == (old encounters).size
+  claim every i, listed in encounters {
+    listed.start == (old encounters)[i].start
+      and listed.end == (old encounters)[i].end
+      and listed.closest == (old encounters)[i].closest
+  }
+
+  claim every i, listed in encounters { listed.has_right_marks(first, second) } by {
+    only_first_has_no_start(first, second, old encounters, i)
+    only_last_has_no_end(first, second, old encounters, i)
+  }
+
   if edit encounters.first() is some(earliest) {
     earliest.has_no_start = start_parked_too_close(first, second)
   }
@@ -256,4 +278,9 @@ internal spec fn Encounter.happens(self, first: Track, second: Track) -> Bool {
     and @closest.happens(first, second)
     and @closest.distance.units <= first.radius.units + second.radius.units
     and every tick in @start.micros()..@end.micros() { is_close_during(first, second, tick) }
+}
+
+internal spec fn Encounter.has_right_marks(self, first: Track, second: Track) -> Bool {
+  @has_no_start == is_always_close_until(first, second, @start.micros())
+    and @has_no_end == is_always_close_from(first, second, @end.micros())
 }

@@ -1,11 +1,12 @@
 // Laws about the package that no single call can claim. Its users don't import this file.
 
 import ./meaning {
-  Instant, Place, earliest_tick, first_tick, instant, is_in_gap, is_known, is_present, is_shared,
-  is_too_close, is_unknown, is_within, last_tick, latest_tick, place_at, reached, square,
-  squared_between, squared_distance, stays_clear,
+  Instant, Place, earliest_tick, first_tick, instant, is_always_close_from, is_always_close_until,
+  is_in_contact, is_in_gap, is_known, is_present, is_shared, is_too_close, is_unknown, is_within,
+  last_tick, latest_tick, place_at, reached, square, squared_between, squared_distance, stays_clear,
 }
 import ./nearmiss { Report, Track, compare, is_clear }
+import ./parking { end_parked_too_close, start_parked_too_close }
 import ./proofs/reports { being_right_is_mutual, is_right, same_report }
 import ./proofs/stretches { is_exactly, is_same_place, same_distance }
 import ./separation { is_transitive }
@@ -41,6 +42,32 @@ pub proof fn reports_reach_parked_time(first: Track, second: Track, time: Instan
   }
 
   parked_time_is_like_its_edge(first, second, time)
+}
+
+// Two things that never part aren't reported as if they did, however late they come together.
+pub proof fn never_parting_is_marked(first: Track, second: Track, tick: Int) {
+  require is_always_close_from(first, second, tick)
+  claim if compare(first, second) returns report {
+    report.encounters.last() is some(latest) and latest.has_no_end
+  }
+
+  prove is_in_contact(first, second, instant(max(tick, latest_tick(first, second))))
+  prove end_parked_too_close(first, second)
+  prove is_always_close_from(first, second, latest_tick(first, second))
+  prove is_too_close(first, second, instant(latest_tick(first, second)))
+}
+
+// Nor are two that had always been too close reported as if they came together.
+pub proof fn never_arriving_is_marked(first: Track, second: Track, tick: Int) {
+  require is_always_close_until(first, second, tick)
+  claim if compare(first, second) returns report {
+    report.encounters.first() is some(earliest) and earliest.has_no_start
+  }
+
+  prove is_in_contact(first, second, instant(min(tick, earliest_tick(first, second))))
+  prove start_parked_too_close(first, second)
+  prove is_always_close_until(first, second, earliest_tick(first, second))
+  prove is_too_close(first, second, instant(earliest_tick(first, second)))
 }
 
 spec fn nearer_edge(first: Track, second: Track, time: Instant) -> Int {

@@ -79,3 +79,58 @@ proof fn reached_is_in_range(first: Track, second: Track, minimum: Minimum) {
     is_transitive(minimum.squared.value(), there, square(max_distance))
   }
 }
+
+// No encounter is missed, invented or split.
+spec fn are_the_encounters(first: Track, second: Track, encounters: [Encounter]) -> Bool {
+  (every time: Instant {
+    if is_too_close(first, second, time) {
+      any listed in encounters { time.is_in(listed.start.micros(), listed.end.micros()) }
+    }
+  })
+    and (every listed in encounters { listed.happens(first, second) })
+    and every later in 0..encounters.size {
+      every earlier in 0..later { encounters[earlier].end < encounters[later].start }
+    }
+}
+
+// The two aren't too close just before an encounter, unless it starts at the earliest sample.
+proof fn only_first_has_no_start(first: Track, second: Track, encounters: [Encounter], i: Int) {
+  require are_the_encounters(first, second, encounters), 0 <= i < encounters.size
+
+  spec start = encounters[i].start.micros()
+  spec edge = earliest_tick(first, second)
+  claim is_always_close_until(first, second, start)
+    == (i == 0 and is_always_close_until(first, second, edge))
+
+  stays_between_samples(first, second, encounters[i])
+  stays_between_samples(first, second, encounters[0])
+  if edge < start {
+    prove not is_too_close(first, second, just_after(start - 1))
+    prove not is_in_contact(first, second, just_after(start - 1))
+    if i == 0 {
+      prove not is_too_close(first, second, instant(edge))
+      prove not is_in_contact(first, second, instant(edge))
+    }
+  }
+}
+
+// Nor are they too close just after one, unless it ends at the latest sample.
+proof fn only_last_has_no_end(first: Track, second: Track, encounters: [Encounter], i: Int) {
+  require are_the_encounters(first, second, encounters), 0 <= i < encounters.size
+
+  spec end = encounters[i].end.micros()
+  spec edge = latest_tick(first, second)
+  claim is_always_close_from(first, second, end)
+    == (i == encounters.size - 1 and is_always_close_from(first, second, edge))
+
+  stays_between_samples(first, second, encounters[i])
+  stays_between_samples(first, second, encounters[encounters.size - 1])
+  if end < edge {
+    prove not is_too_close(first, second, just_after(end))
+    prove not is_in_contact(first, second, just_after(end))
+    if i == encounters.size - 1 {
+      prove not is_too_close(first, second, instant(edge))
+      prove not is_in_contact(first, second, instant(edge))
+    }
+  }
+}

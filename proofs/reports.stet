@@ -38,6 +38,7 @@ spec fn are_right_encounters(first: Track, second: Track, encounters: [Encounter
 
 spec fn is_right_encounter(first: Track, second: Track, listed: Encounter) -> Bool {
   listed.happens(first, second)
+    and listed.has_right_marks(first, second)
     and listed.closest.is_closest_in(first, second, listed.start.micros(), listed.end.micros())
 }
 

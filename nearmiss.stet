@@ -10,8 +10,7 @@ import ./findings {
 }
 import ./meaning {
   Instant, earliest_tick, instant, is_always_close_from, is_always_close_until, is_closest,
-  is_in_contact, is_known, is_too_close, is_unknown, is_within, latest_tick, square,
-  squared_distance, stays_clear,
+  is_known, is_too_close, is_unknown, is_within, latest_tick, square, squared_distance, stays_clear,
 }
 import ./overlap { delayed_beside }
 import ./parking { end_parked_too_close, start_parked_too_close }

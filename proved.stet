@@ -53,7 +53,6 @@ pub proof fn never_parting_is_marked(first: Track, second: Track, tick: Int) {
 
   prove is_in_contact(first, second, instant(max(tick, latest_tick(first, second))))
   prove end_parked_too_close(first, second)
-  prove is_always_close_from(first, second, latest_tick(first, second))
   prove is_too_close(first, second, instant(latest_tick(first, second)))
 }
 
@@ -66,7 +65,6 @@ pub proof fn never_arriving_is_marked(first: Track, second: Track, tick: Int) {
 
   prove is_in_contact(first, second, instant(min(tick, earliest_tick(first, second))))
   prove start_parked_too_close(first, second)
-  prove is_always_close_until(first, second, earliest_tick(first, second))
   prove is_too_close(first, second, instant(earliest_tick(first, second)))
 }
 

@@ -102,15 +102,10 @@ proof fn only_first_has_no_start(first: Track, second: Track, encounters: [Encou
   claim is_always_close_until(first, second, start)
     == (i == 0 and is_always_close_until(first, second, edge))
 
-  stays_between_samples(first, second, encounters[i])
   stays_between_samples(first, second, encounters[0])
   if edge < start {
     prove not is_too_close(first, second, just_after(start - 1))
-    prove not is_in_contact(first, second, just_after(start - 1))
-    if i == 0 {
-      prove not is_too_close(first, second, instant(edge))
-      prove not is_in_contact(first, second, instant(edge))
-    }
+    if i == 0 { prove not is_too_close(first, second, instant(edge)) }
   }
 }
 
@@ -123,14 +118,9 @@ proof fn only_last_has_no_end(first: Track, second: Track, encounters: [Encounte
   claim is_always_close_from(first, second, end)
     == (i == encounters.size - 1 and is_always_close_from(first, second, edge))
 
-  stays_between_samples(first, second, encounters[i])
   stays_between_samples(first, second, encounters[encounters.size - 1])
   if end < edge {
     prove not is_too_close(first, second, just_after(end))
-    prove not is_in_contact(first, second, just_after(end))
-    if i == encounters.size - 1 {
-      prove not is_too_close(first, second, instant(edge))
-      prove not is_in_contact(first, second, instant(edge))
-    }
+    if i == encounters.size - 1 { prove not is_too_close(first, second, instant(edge)) }
   }
 }

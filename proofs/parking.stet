@@ -21,7 +21,10 @@ proof fn samples_give_distance(first: Track, second: Track, p: Sample, q: Sample
         == (is_present(first, time) and is_present(second, time) and resting.is_at_most(limit))
     }
   } by {
+    // Each thing is at its sample.
     sample_gives_place(first, time, p)
+
+    // The same goes for the second.
     sample_gives_place(second, time, q)
     same_distance(place_at(first, time), place_of(p), place_at(second, time), place_of(q))
     is_transitive(resting, squared_distance(first, second, time), limit)

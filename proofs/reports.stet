@@ -114,7 +114,7 @@ proof fn same_encounters(first: Track, second: Track, ours: [Encounter], theirs:
 
   // The same goes the other way.
   prove every i in 0..theirs.size { ours.has(theirs[i]) } by {
-    has_encounter(first, second, theirs, ours, i)
+    has_encounter(first, second, theirs, ours, i)  // The lists swap roles.
   }
 
   // Both lists are in order, so having the same members makes them equal.
@@ -156,9 +156,14 @@ proof fn encounter_is_held(
 
   if tick > one.start.micros() {
     encounter_is_held(first, second, encounters, one, tick - 1)
+
+    // They're too close inside the latest microsecond.
     prove is_close_during(first, second, tick - 1)
+
+    // So a listed encounter holds all of it.
     prove any listed in encounters { listed.start.micros() < tick <= listed.end.micros() }
   } else if one.start < one.end {
+    // They're too close inside the first microsecond.
     prove is_close_during(first, second, tick)
   } else {
     prove every time: Instant {
@@ -180,7 +185,7 @@ proof fn same_gaps(first: Track, second: Track, ours: [Span], theirs: [Span]) {
 
   // The same goes the other way.
   prove every i in 0..theirs.size { ours.has(theirs[i]) } by {
-    has_gap(first, second, theirs, ours, i)
+    has_gap(first, second, theirs, ours, i)  // The lists swap roles.
   }
 
   // Both lists are in order, so having the same members makes them equal.

@@ -11,6 +11,11 @@
 7. The two are never known to be closer than their closest approach.
 8. An encounter is marked as having no end exactly when the two stay too close for ever, and as
    having no start exactly when they had always been too close.
+9. A delay in a chart's range is in a window exactly when it's known to be clear throughout. So the
+   first window starts where the search would stop, given every microsecond as a candidate.
+10. Every other delay in the range is in a block for each track and reason that rules it out, and in
+    no other.
+11. I'm told that waiting won't help only when the track named rules out every later delay.
 
 ## Other rules
 - A thing is absent before its first sample and after its last, unless it's marked as parked at that
@@ -27,3 +32,4 @@
   earlier than the first sample, even if the two were already parked that close.
 - The marks follow the exact positions. An encounter isn't marked if it only reaches the outermost
   sample by rounding, or if it stops at a gap or because either thing is absent.
+- If a chart's range is both backward and out of range, the failure says that it's backward.

@@ -1,0 +1,59 @@
+// Sets of whole delays, kept as unbroken runs, so that a long range costs no more than a short one.
+
+// One microsecond more than the time between any two samples.
+internal const max_delay = (1 << 61) + 1
+
+// In microseconds. It can be longer than a Duration, since a block's mark ignores that limit.
+internal type Delay = Int where -max_delay <= it <= max_delay
+
+// Both ends are included.
+internal data Run { first: Delay, last: Delay } where first <= last
+
+// Returns the part of the run that's from `first` to `last`, or none if there isn't any.
+internal fn Run.within(self, first: Int, last: Int) -> Run? {
+  if max(@first, first) > min(@last, last) { return none }
+  Run { first: max(@first, first), last: min(@last, last) }
+}
+
+// The runs are in order, and each is as long as it can be.
+internal type Runs { pub readonly list: List<Run> }
+
+internal fn Runs.new() -> Runs { Runs { list: [] } }
+
+// This moves the runs that come later, so it's quickest to add them roughly in order.
+internal fn Runs.add(edit self, run: Run) {
+  // The runs in `start..end` overlap the new one, or are next to it.
+  start = @list.partition_point(listed => listed.last + 1 < run.first)
+  end = @list.partition_point(listed => listed.first <= run.last + 1)
+  if start == end {
+    @list.insert(start, run)
+  } else {
+    first = min(run.first, @list[start].first)
+    @list[start] = Run { first, last: max(run.last, @list[end - 1].last) }
+    @list.remove_range(start + 1, end)
+  }
+}
+
+// Cuts the set's delays off both ends of a run. Returns none if the set has all of it.
+internal fn Runs.trim(self, run: Run) -> Run? {
+  first = if @run_at(run.first) is some(listed) { listed.last + 1 } else { run.first }
+  last = if @run_at(run.last) is some(listed) { listed.first - 1 } else { run.last }
+  run.within(first, last)
+}
+
+fn Runs.run_at(self, delay: Delay) -> Run? {
+  listed = try @list.get(@list.partition_point(listed => listed.last < delay))
+  if listed.first <= delay { listed } else { none }
+}
+
+// Returns the delays in the range that the set doesn't have.
+internal fn Runs.missing_from(self, range: Run) -> Runs {
+  var missing = Runs(), next: Int = range.first
+  for listed in @list {
+    if range.within(next, listed.first - 1) is some(run) { missing.add(run) }
+    next = listed.last + 1
+  }
+
+  if range.within(next, range.last) is some(run) { missing.add(run) }
+  missing
+}

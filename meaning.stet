@@ -10,6 +10,8 @@ pub spec data Instant { tick: Int, part: Int, parts: Int } where 0 <= part < par
 
 pub spec fn instant(tick: Int) -> Instant { Instant { tick, part: 0, parts: 1 } }
 
+pub spec fn Instant.minus(self, ticks: Int) -> Instant { Instant { ..self, tick: @tick - ticks } }
+
 pub spec fn Instant.is_on(self, tick: Int) -> Bool { @tick == tick and @part == 0 }
 pub spec fn Instant.is_from(self, tick: Int) -> Bool { @tick >= tick }
 pub spec fn Instant.is_by(self, tick: Int) -> Bool { @tick < tick or @is_on(tick) }

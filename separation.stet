@@ -7,6 +7,7 @@ part proofs/separation
 
 import big { Integer }
 import ./meaning { Fraction, Instant, Place, instant, square, squared_between }
+import ./runs { Delay }
 import ./timeline { Tick }
 import ./tracks { Coordinate, Leg }
 
@@ -27,16 +28,17 @@ internal data Minimum { time: Tick, squared: Squared }
 // Along one axis, the offset at tick t is base + rate t, divided by the durations of both legs.
 data Offset { base: Integer, rate: Integer }
 
-internal fn Separation.new(first: Leg, second: Leg) -> Separation {
+// The first leg starts `delay` later than its samples say.
+internal fn Separation.new(first: Leg, second: Leg, delay: Delay = 0) -> Separation {
   claim every time: Instant {
-    result.value(time).equals(squared_between(place_on(first, time), place_on(second, time)))
+    result.value(time).equals(squared_on(first, second, delay, time))
   } by {
-    expands(first, second, result, time)
+    expands(first, second, delay, result, time)
   }
 
-  x = offset(first, first.from.x, first.to.x, second, second.from.x, second.to.x)
-  y = offset(first, first.from.y, first.to.y, second, second.from.y, second.to.y)
-  z = offset(first, first.from.z, first.to.z, second, second.from.z, second.to.z)
+  x = offset(first, first.from.x, first.to.x, second, second.from.x, second.to.x, delay)
+  y = offset(first, first.from.y, first.to.y, second, second.from.y, second.to.y, delay)
+  z = offset(first, first.from.z, first.to.z, second, second.from.z, second.to.z, delay)
   durations = Integer.from_i128(i128(first.duration()) * second.duration())
 
   Separation {
@@ -54,26 +56,28 @@ fn offset(
   second: Leg,
   second_from: Coordinate,
   second_to: Coordinate,
+  delay: Delay,
 ) -> Offset {
   claim result.base.value()
     == base_of(first, first_from.units, first_to.units, second, second_from.units, second_to.units)
+      - (first_to.units - first_from.units) * delay * second.duration()
   claim result.rate.value()
     == rate_of(first, first_from.units, first_to.units, second, second_from.units, second_to.units)
 
   first_move = first_to.units - first_from.units
   second_move = second_to.units - second_from.units
-  first_base = base(first, first_from.units, first_move).mul_int(second.duration())
-  second_base = base(second, second_from.units, second_move).mul_int(first.duration())
+  first_base = base(first, first_from.units, first_move, delay).mul_int(second.duration())
+  second_base = base(second, second_from.units, second_move, 0).mul_int(first.duration())
   rate = i128(first_move) * second.duration() - i128(second_move) * first.duration()
   Offset { base: first_base.sub(second_base), rate: Integer.from_i128(rate) }
 }
 
 // Returns where the leg's motion would be at tick 0, times the leg's duration.
-fn base(leg: Leg, from: Int, move: Int) -> Integer {
-  Integer.from_i128(i128(from) * leg.duration() - i128(move) * leg.from.time.micros())
+fn base(leg: Leg, from: Int, move: Int, delay: Delay) -> Integer {
+  Integer.from_i128(i128(from) * leg.duration() - i128(move) * (leg.from.time.micros() + delay))
 }
 
-fn Separation.at(self, time: Tick) -> Squared {
+fn Separation.at(self, time: Int) -> Squared {
   claim result.value() == @value(instant(time))
 
   numerator = @a.mul_int(time).add(@b).add(@b).mul_int(time).add(@c)
@@ -81,7 +85,7 @@ fn Separation.at(self, time: Tick) -> Squared {
 }
 
 // Returns -1 if the two are closing, 1 if they're parting, and 0 if neither.
-fn Separation.trend(self, time: Tick) -> Int {
+fn Separation.trend(self, time: Int) -> Int {
   claim (result >= 0) == (@slope(time) >= 0) and (result <= 0) == (@slope(time) <= 0)
 
   @a.mul_int(time).add(@b).sign()
@@ -113,8 +117,23 @@ internal fn Separation.minimum(self, start: Tick, end: Tick) -> Minimum {
   vertex = @b.neg().div_rem_floor(@a) else panic("the trend changes, so a isn't 0")
   Minimum {
     time: vertex.quotient.to_int() else panic("the vertex is between two ticks"),
-    squared: Squared { numerator: @a.mul(@c).sub(@b.mul(@b)), denominator: @a.mul(@scale) },
+    squared: @at_vertex(),
   }
+}
+
+// Returns the minimum's distance without its time, which needn't then fit in a Tick.
+internal fn Separation.least(self, start: Int, end: Int) -> Squared {
+  require start <= end
+
+  if @trend(start) >= 0 { return @at(start) }
+  if @trend(end) <= 0 { return @at(end) }
+  @at_vertex()
+}
+
+fn Separation.at_vertex(self) -> Squared {
+  proved require @a.value() > 0
+
+  Squared { numerator: @a.mul(@c).sub(@b.mul(@b)), denominator: @a.mul(@scale) }
 }
 
 internal fn Squared.is_less_than(self, other: Squared) -> Bool {
@@ -141,6 +160,16 @@ internal fn Squared.compare_with(self, distance: Int) -> Int {
   claim (result >= 0) == square(distance).is_at_most(@value())
 
   @numerator.compare(@denominator.mul_int(distance).mul_int(distance))
+}
+
+// A squared distance went from `before` to this in so many steps. Returns how many more would take
+// it down to `reach` at that rate, rounded up. Returns none if it didn't fall, or no Int is enough.
+internal fn Squared.steps_to(self, reach: Int, before: Squared, steps: Int) -> Int? {
+  fall = before.numerator.mul(@denominator).sub(@numerator.mul(before.denominator))
+  if fall.sign() <= 0 { return none }
+
+  left = @numerator.sub(@denominator.mul_int(reach).mul_int(reach)).mul(before.denominator)
+  (left.mul_int(steps).div_rounded(fall, :ceiling) else panic("it fell")).to_int()
 }
 
 // Returns the time within `reach`, widened to whole ticks. The two must come within it somewhere
@@ -271,6 +300,10 @@ internal spec fn Separation.least_at(self, start: Int, end: Int) -> Instant {
   if @slope(start) >= 0 { return instant(start) }
   if @slope(end) <= 0 or a == 0 { return instant(end) }
   Instant { tick: (-@b.value()).floor_div(a), part: (-@b.value()).floor_mod(a), parts: a }
+}
+
+internal spec fn squared_on(first: Leg, second: Leg, delay: Int, time: Instant) -> Fraction {
+  squared_between(place_on(first, time.minus(delay)), place_on(second, time))
 }
 
 internal spec fn place_on(leg: Leg, time: Instant) -> Place {

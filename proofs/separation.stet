@@ -24,11 +24,14 @@ spec fn rate_of(
   (to - from) * second.duration() - (other_to - other_from) * first.duration()
 }
 
-spec fn bases(p: Leg, q: Leg) -> Place {
+spec fn bases(p: Leg, q: Leg, delay: Int) -> Place {
   Place {
-    x: base_of(p, p.from.x.units, p.to.x.units, q, q.from.x.units, q.to.x.units),
-    y: base_of(p, p.from.y.units, p.to.y.units, q, q.from.y.units, q.to.y.units),
-    z: base_of(p, p.from.z.units, p.to.z.units, q, q.from.z.units, q.to.z.units),
+    x: base_of(p, p.from.x.units, p.to.x.units, q, q.from.x.units, q.to.x.units)
+      - (p.to.x.units - p.from.x.units) * delay * q.duration(),
+    y: base_of(p, p.from.y.units, p.to.y.units, q, q.from.y.units, q.to.y.units)
+      - (p.to.y.units - p.from.y.units) * delay * q.duration(),
+    z: base_of(p, p.from.z.units, p.to.z.units, q, q.from.z.units, q.to.z.units)
+      - (p.to.z.units - p.from.z.units) * delay * q.duration(),
     parts: 1,
   }
 }
@@ -45,17 +48,17 @@ spec fn rates(p: Leg, q: Leg) -> Place {
 spec fn dot(p: Place, q: Place) -> Int { p.x * q.x + p.y * q.y + p.z * q.z }
 
 // Squaring the offset between two legs gives the quadratic.
-proof fn expands(first: Leg, second: Leg, apart: Separation, time: Instant) {
-  spec base = bases(first, second)
+proof fn expands(first: Leg, second: Leg, delay: Int, apart: Separation, time: Instant) {
+  spec base = bases(first, second, delay)
   spec rate = rates(first, second)
   spec durations = first.duration() * second.duration()
 
   require apart.a.value() == dot(rate, rate), apart.b.value() == dot(base, rate)
   require apart.c.value() == dot(base, base), apart.scale.value() == durations * durations
 
-  claim apart.value(time).equals(squared_between(place_on(first, time), place_on(second, time)))
+  claim apart.value(time).equals(squared_on(first, second, delay, time))
 
-  p = place_on(first, time)
+  p = place_on(first, time.minus(delay))
   q = place_on(second, time)
   n = time.tick * time.parts + time.part
   d = time.parts

@@ -1,0 +1,101 @@
+// Finds the delays at which one track comes too close to another.
+//
+// Any leg of one might meet any leg of the other. So the search keeps halving the tracks, and drops
+// two sections that are far apart, or could only meet at delays that don't need looking at.
+
+import ./findings { reach }
+import ./passing { Passing, piece }
+import ./runs { Run, Runs }
+import ./tracks { Coordinate, Sample, Track }
+
+// Some of a track's legs, by number. Both ends are included.
+data Section { first: Size, last: Size } where first <= last
+
+// Returns the delays in the range at which `track` would be too close to `other`.
+internal fn too_close_delays(track: Track, other: Track, range: Run) -> Runs {
+  var found = Runs()
+  search(edit found, track, all_legs(track), other, all_legs(other), range)
+  found
+}
+
+fn all_legs(track: Track) -> Section { Section { first: 0, last: track.samples.size } }
+
+// Adds the delays in the range at which one of our legs meets one of theirs.
+fn search(
+  edit found: Runs,
+  track: Track,
+  ours: Section,
+  other: Track,
+  theirs: Section,
+  range: Run,
+) {
+  // allow(deep-input): each level halves a section.
+  decreases ours.last - ours.first + theirs.last - theirs.first
+
+  overlapping = range.within(
+    piece(other, theirs.first).start - piece(track, ours.last).end,
+    piece(other, theirs.last).end - piece(track, ours.first).start,
+  ) else return
+
+  delays = found.trim(overlapping) else return
+  if bounds(track, ours).is_beyond(bounds(other, theirs), reach(track, other)) { return }
+
+  // The half with the earlier delays goes first, since that's the quicker order to add them in.
+  if ours.last - ours.first > theirs.last - theirs.first {
+    (early, late) = ours.halves()
+    search(edit found, track, late, other, theirs, range)
+    search(edit found, track, early, other, theirs, range)
+  } else if theirs.first < theirs.last {
+    (early, late) = theirs.halves()
+    search(edit found, track, ours, other, early, range)
+    search(edit found, track, ours, other, late, range)
+  } else {
+    (first, second) = (piece(track, ours.first), piece(other, theirs.first))
+    passing = Passing { first, second, reach: reach(track, other) }
+    if passing.meetings(delays) is some(run) { found.add(run) }
+  }
+}
+
+fn Section.halves(self) -> (Section, Section) {
+  require @first < @last
+
+  middle = @first + (@last - @first) / 2
+  (Section { first: @first, last: middle }, Section { first: middle + 1, last: @last })
+}
+
+data Extent { low: Coordinate, high: Coordinate }
+
+// A box whose sides are parallel to the axes.
+data Bounds { x: Extent, y: Extent, z: Extent }
+
+fn bounds(track: Track, section: Section) -> Bounds {
+  start = track.leg(section.first).from
+  var box = Bounds { x: Extent(start.x), y: Extent(start.y), z: Extent(start.z) }
+  for sample in track.samples[section.first..min(section.last + 1, track.samples.size)] {
+    box = Bounds {
+      x: box.x.including(sample.x),
+      y: box.y.including(sample.y),
+      z: box.z.including(sample.z),
+    }
+  }
+
+  box
+}
+
+fn Extent.new(at: Coordinate) -> Extent { Extent { low: at, high: at } }
+
+fn Extent.including(self, at: Coordinate) -> Extent {
+  Extent { low: min(@low, at), high: max(@high, at) }
+}
+
+// The distances here are in a Length's units.
+fn Extent.distance_to(self, other: Extent) -> Int {
+  max(max(@low.units - other.high.units, other.low.units - @high.units), 0)
+}
+
+fn Bounds.is_beyond(self, other: Bounds, distance: Int) -> Bool {
+  x = i128(@x.distance_to(other.x))
+  y = i128(@y.distance_to(other.y))
+  z = i128(@z.distance_to(other.z))
+  x * x + y * y + z * z > i128(distance) * distance
+}

@@ -1,0 +1,31 @@
+// Finds the delays at which one thing is in a gap while the other is present.
+
+import ./passing { piece }
+import ./runs { Run, Runs }
+import ./tracks { Track }
+
+// Returns the delays in the range at which comparing `track` with `other` would leave time unknown.
+internal fn unknown_delays(track: Track, other: Track, range: Run) -> Runs {
+  var found = Runs()
+
+  // A gap doesn't include its two samples, so a delay that only reaches one of them is left out.
+  for number in 1..other.samples.size {
+    leg = other.leg(number)
+    first = leg.from.time.micros() - present_until(track) + 1
+    last = leg.to.time.micros() - present_from(track) - 1
+    if other.is_gap(leg) and range.within(first, last) is some(run) { found.add(run) }
+  }
+
+  // The track's later gaps give the earlier delays, which it's quicker to add first.
+  for number in reverse 1..track.samples.size {
+    leg = track.leg(number)
+    first = present_from(other) - leg.to.time.micros() + 1
+    last = present_until(other) - leg.from.time.micros() - 1
+    if track.is_gap(leg) and range.within(first, last) is some(run) { found.add(run) }
+  }
+
+  found
+}
+
+fn present_from(track: Track) -> Int { piece(track, 0).start }
+fn present_until(track: Track) -> Int { piece(track, track.samples.size).end }

@@ -21,6 +21,7 @@ internal fn too_close_delays(track: Track, other: Track, range: Run) -> Runs {
 fn all_legs(track: Track) -> Section { Section { first: 0, last: track.samples.size } }
 
 // Adds the delays in the range at which one of our legs meets one of theirs.
+// allow(deep-input): each level halves a section.
 fn search(
   edit found: Runs,
   track: Track,
@@ -29,7 +30,6 @@ fn search(
   theirs: Section,
   range: Run,
 ) {
-  // allow(deep-input): each level halves a section.
   decreases ours.last - ours.first + theirs.last - theirs.first
 
   overlapping = range.within(

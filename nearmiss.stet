@@ -4,6 +4,7 @@ pub module
 
 part proofs/nearmiss
 
+import ./blocks { find_blocks, windows_between }
 import ./findings {
   Findings, Spell, is_below, is_close_during, is_least, is_reached, is_reached_at, meets_in,
   spell_has_its_least,
@@ -15,6 +16,7 @@ import ./meaning {
 import ./overlap { delayed_beside }
 import ./parking { end_parked_too_close, start_parked_too_close }
 import ./proofs/limits { distance_is_limited }
+import ./runs { Run }
 import ./separation { Minimum, is_transitive, max_distance }
 import ./timeline { are_separate, has_span, has_stretch, just_after, line_up }
 import ./tracks
@@ -27,6 +29,9 @@ pub type Presence = tracks.Presence
 pub type Track = tracks.Track
 pub type TrackError = tracks.TrackError
 pub type Span = timeline.Span
+pub type Window = blocks.Window
+pub type Block = blocks.Block
+pub type Reason = blocks.Reason
 
 // When two things are closest, and the distance between their centres then. The time is rounded
 // down to a microsecond, and is the earliest if there's a tie. The distance is rounded up to a
@@ -238,6 +243,37 @@ pub fn first_clear_delay(track: Track, others: [Track], candidates: [Duration]) 
   }
 
   none
+}
+
+// Every delay in a range is either in one window, or in at least one block.
+pub data Chart {
+  // These are in order, and no two of them are adjacent.
+  windows: List<Window>,
+  // These may overlap. They're ordered by first delay, then by track, then too close before
+  // unknown.
+  blocks: List<Block>,
+}
+
+pub data BackwardRange { earliest: Duration, latest: Duration }
+
+pub BackwardRange is Shown {
+  fn text(self) -> Text {
+    "the earliest delay, {@earliest}, is after the latest, {@latest}"
+  }
+}
+
+// Charts every whole microsecond of delay from `earliest` to `latest`, both included: when `track`
+// is known to be clear of all the others, and which of them rules out the rest. It fails only if
+// the range is backward, or either end would move a sample outside the range of a Duration.
+pub fn chart_delays(track: Track, others: [Track], earliest: Duration, latest: Duration) -> Chart
+    fails BackwardRange | TrackError {
+  if earliest > latest { fail BackwardRange { earliest, latest } }
+  track.check_delay(earliest)
+  track.check_delay(latest)
+
+  range = Run { first: earliest.micros(), last: latest.micros() }
+  found = find_blocks(track, others, range)
+  Chart { windows: windows_between(found, range), blocks: found }
 }
 
 // The claims above are written in terms of meaning.stet and these definitions.

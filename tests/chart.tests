@@ -1,0 +1,99 @@
+import nearmiss { BackwardRange, Block, Chart, Presence, Sample, Track, Window, chart_delays }
+
+fn robot(
+  take samples: List<Sample>,
+  max_gap: Duration? = none,
+  before: Presence = :parked,
+  after: Presence = :parked,
+) -> Track {
+  Track.new(samples, 0.5, max_gap, before, after)
+}
+
+fn north(before: Presence = :parked, after: Presence = :parked) -> Track {
+  robot([Sample(0s, 0, -5), Sample(10s, 0, 5)], none, before, after)
+}
+
+fn east() -> Track { robot([Sample(0s, -5, 0), Sample(10s, 5, 0)]) }
+
+// It's far away, and out of touch from 2s to 12s.
+fn lost() -> Track {
+  robot([Sample(2s, 100, 0), Sample(12s, 100, 0)], max_gap: 5s)
+}
+
+fn window(first: Duration, last: Duration) -> Window { Window { first, last } }
+
+fn too_close(other: Size, first: Duration, last: Duration) -> Block {
+  Block { first, last, other, reason: :too_close }
+}
+
+fn unknown(other: Size, first: Duration, last: Duration) -> Block {
+  Block { first, last, other, reason: :unknown }
+}
+
+test "a crossing has a window on each side" {
+  expect chart_delays(north(), [east()], -10s, 10s) == Chart {
+    windows: [window(-10s, -1.414214s), window(1.414214s, 10s)],
+    blocks: [too_close(0, -1.414213s, 1.414213s)],
+  }
+}
+
+test "a window between two tracks can shrink to one delay, and their blocks are never joined" {
+  (delay, first, last, windows) = each<(Duration, Duration, Duration, List<Window>)>(
+    (2.9s, 1.485787s, 4.314213s, [window(1.414214s, 1.485786s), window(4.314214s, 10s)]),
+    (2.828428s, 1.414215s, 4.242641s, [window(1.414214s, 1.414214s), window(4.242642s, 10s)]),
+    (2.828427s, 1.414214s, 4.24264s, [window(4.242641s, 10s)]),
+  )
+
+  expect chart_delays(north(), [east().delayed(delay), east()], 0s, 10s)
+    == Chart { windows, blocks: [too_close(1, 0s, 1.414213s), too_close(0, first, last)] }
+}
+
+test "a touch at one instant blocks one delay" {
+  flash = robot([Sample(0s, 0, 1)], before: :absent, after: :absent)
+  expect chart_delays(flash, [east()], 0s, 10s) == Chart {
+    windows: [window(0s, 4.999999s), window(5.000001s, 10s)],
+    blocks: [too_close(0, 5s, 5s)],
+  }
+}
+
+test "a gap blocks the delays that overlap it, however far away it is" {
+  expect chart_delays(north(:absent, :absent), [lost()], -10s, 20s) == Chart {
+    windows: [window(-10s, -8s), window(12s, 20s)],
+    blocks: [unknown(0, -7.999999s, 11.999999s)],
+  }
+}
+
+test "one track can block a delay for both reasons" {
+  patchy = robot(east().samples + [Sample(30s, 5, 0)], max_gap: 10s)
+  expect chart_delays(north(:absent, :absent), [patchy], 1s, 40s) == Chart {
+    windows: [window(30s, 40s)],
+    blocks: [too_close(0, 1s, 1.414213s), unknown(0, 1s, 29.999999s)],
+  }
+}
+
+test "blocks that start together are ordered by track before reason" {
+  expect chart_delays(north(:absent, :absent), [lost(), east(), east()], 0s, 20s).blocks
+    == [unknown(0, 0s, 11.999999s), too_close(1, 0s, 1.414213s), too_close(2, 0s, 1.414213s)]
+}
+
+test "with no other tracks, the whole range is one window" {
+  expect chart_delays(north(), [], 0s, 10s) == Chart { windows: [window(0s, 10s)], blocks: [] }
+  expect chart_delays(north(), [], 4s, 4s) == Chart { windows: [window(4s, 4s)], blocks: [] }
+}
+
+test "a backward range is refused, even if it's also out of range" {
+  expect chart_delays(north(), [], 5s, 4s) fails BackwardRange { earliest: 5s, latest: 4s }
+  expect chart_delays(north(), [], (1 << 60) * 1us, 4s) fails BackwardRange { .. }
+  expect "{BackwardRange { earliest: 5s, latest: 4s }}"
+    == "the earliest delay, 5s, is after the latest, 4s"
+}
+
+test "a range is refused if either end would move a sample out of range" {
+  most = (1 << 60) * 1us - 10s
+  expect chart_delays(north(), [], 0s, most).windows == [window(0s, most)]
+  expect chart_delays(north(), [], 0s, most + 1us) fails :time_out_of_range(1)
+
+  early = north().delayed(-10s)
+  expect chart_delays(early, [], -most, 0s).windows == [window(-most, 0s)]
+  expect chart_delays(early, [], -most - 1us, 0s) fails :time_out_of_range(0)
+}

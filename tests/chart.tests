@@ -1,4 +1,6 @@
-import nearmiss { BackwardRange, Block, Chart, Presence, Sample, Track, Window, chart_delays }
+import nearmiss {
+  BackwardRange, Block, Chart, Coordinate, Presence, Sample, Track, Window, chart_delays,
+}
 
 fn robot(
   take samples: List<Sample>,
@@ -29,6 +31,8 @@ fn too_close(other: Size, first: Duration, last: Duration) -> Block {
 fn unknown(other: Size, first: Duration, last: Duration) -> Block {
   Block { first, last, other, reason: :unknown }
 }
+
+fn endless(block: Block) -> Block { Block { ..block, has_no_end: true } }
 
 test "a crossing has a window on each side" {
   expect chart_delays(north(), [east()], -10s, 10s) == Chart {
@@ -76,6 +80,61 @@ test "blocks that start together are ordered by track before reason" {
     == [unknown(0, 0s, 11.999999s), too_close(1, 0s, 1.414213s), too_close(2, 0s, 1.414213s)]
 }
 
+test "a gap blocks every later delay of a track that's parked while it waits" {
+  expect chart_delays(north(:parked, :absent), [lost()], -10s, 20s)
+    == Chart { windows: [window(-10s, -8s)], blocks: [endless(unknown(0, -7.999999s, 20s))] }
+}
+
+test "waiting won't help once the other track has parked on the route" {
+  parks = robot(east().samples + [Sample(15s, 0, 0)])
+  expect chart_delays(north(), [parks], 0s, 20s) == Chart {
+    windows: [window(1.414214s, 8.585786s)],
+    blocks: [too_close(0, 0s, 1.414213s), endless(too_close(0, 8.585787s, 20s))],
+  }
+
+  expect chart_delays(north(), [parks], 0s, 1s)
+    == Chart { windows: [], blocks: [too_close(0, 0s, 1s)] }
+  expect chart_delays(north(), [parks], 9s, 9s)
+    == Chart { windows: [], blocks: [endless(too_close(0, 9s, 9s))] }
+}
+
+test "waiting won't help if the other track drives through the waiting place" {
+  through = robot([Sample(0s, -10, -5), Sample(20s, 10, -5)])
+  expect chart_delays(north(), [through], 0s, 20s)
+    == Chart { windows: [window(0s, 8.585786s)], blocks: [endless(too_close(0, 8.585787s, 20s))] }
+
+  expect chart_delays(north(before: :absent), [through], 0s, 20s) == Chart {
+    windows: [window(0s, 8.585786s), window(11.000001s, 20s)],
+    blocks: [too_close(0, 8.585787s, 11s)],
+  }
+}
+
+test "one clear microsecond, long after the range, gives a block an end" {
+  // The other track stands at the origin, but for one step aside that only matters if it's over 1.
+  flash = robot([Sample(0s, 0, 0)], before: :absent, after: :absent)
+  (aside, has_no_end) = each<(Coordinate, Bool)>((1, true), (1.000001, false))
+  other = robot([Sample(1h - 1us, 0, 0), Sample(1h, aside, 0), Sample(1h + 1us, 0, 0)])
+  expect chart_delays(flash, [other], 0s, 1s).blocks
+    == [Block { ..too_close(0, 0s, 1s), has_no_end }]
+}
+
+test "a block isn't marked if later delays are only ruled out for the other reason" {
+  flash = robot([Sample(0s, 0, 0)], before: :absent, after: :absent)
+  patchy = robot([Sample(0s, 0, 0), Sample(10s, 0, 0)], max_gap: 5s)
+  expect chart_delays(flash, [patchy], -1s, 0s).blocks == [too_close(0, -1s, 0s)]
+  expect chart_delays(flash, [patchy], 1s, 2s).blocks == [unknown(0, 1s, 2s)]
+}
+
+test "the limit on times plays no part in a mark" {
+  // The other track leaves, or stays, at a time that no allowed delay could reach.
+  most = (1 << 60) * 1us
+  flash = robot([Sample(-most, 0, 0)], before: :absent, after: :absent)
+  (after, has_no_end) = each((Presence.parked, true), (Presence.absent, false))
+  other = robot([Sample(-most, 0, 0), Sample(most, 0, 0)], after: after)
+  expect chart_delays(flash, [other], 0s, most).blocks
+    == [Block { ..too_close(0, 0s, most), has_no_end }]
+}
+
 test "with no other tracks, the whole range is one window" {
   expect chart_delays(north(), [], 0s, 10s) == Chart { windows: [window(0s, 10s)], blocks: [] }
   expect chart_delays(north(), [], 4s, 4s) == Chart { windows: [window(4s, 4s)], blocks: [] }
@@ -96,4 +155,8 @@ test "a range is refused if either end would move a sample out of range" {
   early = north().delayed(-10s)
   expect chart_delays(early, [], -most, 0s).windows == [window(-most, 0s)]
   expect chart_delays(early, [], -most - 1us, 0s) fails :time_out_of_range(0)
+}
+
+test "a range is refused even though its earlier delays are clear" {
+  expect chart_delays(north(), [east()], 2s, (1 << 60) * 1us) fails :time_out_of_range(1)
 }

@@ -4,9 +4,11 @@
 // two things traces a line segment, and the model measures that segment's distance from the origin.
 
 import nearmiss { Approach, Coordinate, Encounter, Length, Presence, Radius, Report, Sample, Span }
-import nearmiss { Track, compare, first_clear_delay, is_clear }
+import nearmiss { Block, Chart, Reason, Track, Window, chart_delays, compare, first_clear_delay }
+import nearmiss { is_clear }
 import random
 import ./geometry { geometric_report }
+import ./helpers { check_chart, gives, moved }
 
 // Samples are 1 to 6 microseconds apart, so every position on a tick is a whole number of 60ths.
 const parts = 60
@@ -193,13 +195,62 @@ test "suggested delays agree with the model" (seed: u64) {
     for _ in 0..rng.below(3) { others.push(random_track(edit rng)) }
     for _ in 0..rng.below(6) { candidates.push((rng.below(30) - 5) * 1us) }
 
-    clear = candidates.filter(delay => {
-      samples = track.samples.map(sample => Sample { ..sample, time: sample.time + delay })
-      moved = Track.new(samples, track.radius, track.max_gap, track.before, track.after)
-      others.all(other => model_is_clear(moved, other))
-    })
-
+    clear =
+      candidates.filter(delay => others.all(other => model_is_clear(moved(track, delay), other)))
     expect first_clear_delay(track, others, candidates) == clear.min()
+  }
+}
+
+// Tries each delay in turn, and extends whatever run the one before it was in.
+fn model_chart(track: Track, others: [Track], earliest: Int, latest: Int) -> Chart {
+  var windows = List<Window>(), blocks = List<Block>()
+  for tick in earliest..=latest {
+    delay = tick * 1us
+    for index, other in others {
+      report = model_report(moved(track, delay), other)
+      for reason in [Reason.too_close, :unknown].filter(reason => gives(report, reason)) {
+        open = blocks.find_where(
+          block => block.other == index and block.reason == reason and block.last == delay - 1us
+        )
+        match open {
+          some(at) => blocks[at].last = delay
+          none => blocks.push(Block { first: delay, last: delay, other: index, reason })
+        }
+      }
+    }
+
+    if blocks.any(block => block.last == delay) { continue }
+    if edit windows.last() is some(open) and open.last == delay - 1us {
+      open.last = delay
+    } else {
+      windows.push(Window { first: delay, last: delay })
+    }
+  }
+
+  // By 60us, any track starts well after any other's last sample.
+  for edit block in blocks {
+    block.has_no_end = block.last == latest * 1us and every tick in latest..=60 {
+      gives(model_report(moved(track, tick * 1us), others[block.other]), block.reason)
+    }
+  }
+
+  Chart { windows, blocks }
+}
+
+test "charts agree with the model, and with a search of every microsecond" (seed: u64) {
+  var rng = random.new(seed)
+  for _ in 0..3 {
+    track = random_track(edit rng)
+    var others = List<Track>()
+    for _ in 0..rng.below(4) { others.push(random_track(edit rng)) }
+    earliest = rng.below(50) - 35
+    latest = earliest + rng.below(40)
+
+    chart = chart_delays(track, others, earliest * 1us, latest * 1us)
+    expect chart == model_chart(track, others, earliest, latest)
+
+    candidates = List.filled_by(latest - earliest + 1, step => (earliest + step) * 1us)
+    expect chart.windows.first()?.first == first_clear_delay(track, others, candidates)
   }
 }
 
@@ -239,4 +290,15 @@ test "reports of any size, with gaps, agree with the geometric model" (
     expect compare(b, a) == expected
     expect is_clear(a, b) == (expected.encounters.is_empty() and expected.unknown.is_empty())
   }
+}
+
+test "charts of any size agree with the geometric model" (
+  first: Plan,
+  first_gap: Duration?,
+  second: Plan,
+  second_gap: Duration?,
+  probes: [Duration; 4],
+) {
+  check_chart(planned_track(first), planned_track(second), probes)
+  check_chart(planned_track(first, first_gap), planned_track(second, second_gap), probes)
 }

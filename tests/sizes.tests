@@ -1,9 +1,10 @@
 // Compares the package with the geometric model, at the sizes that people use and at the largest.
 
 import nearmiss { Coordinate, Length, Presence, Radius, Report, Sample, Track }
-import nearmiss { compare, first_clear_delay, is_clear }
+import nearmiss { Block, Reason, chart_delays, compare, first_clear_delay, is_clear }
 import random
 import ./geometry { geometric_report }
+import ./helpers { check_chart, moved }
 
 // A track's times are a few beats apart, counted in microseconds from the origin, and its positions
 // are a few paces apart, in millionths. Whole beats and paces make ties and exact touches common.
@@ -71,12 +72,21 @@ test "suggested delays agree with the geometric model at every scale" (seed: u64
     for _ in 0..=rng.below(4) { candidates.push(scale.random_beats(edit rng, -2, 12)) }
 
     clear = candidates.filter(delay => {
-      samples = track.samples.map(sample => Sample { ..sample, time: sample.time + delay })
-      moved = Track.new(samples, track.radius, track.max_gap, track.before, track.after)
-      others.all(other => says_clear(geometric_report(moved, other)))
+      others.all(other => says_clear(geometric_report(moved(track, delay), other)))
     })
 
     expect first_clear_delay(track, others, candidates) == clear.min()
+  }
+}
+
+test "charts agree with the geometric model at every scale" (seed: u64) {
+  var rng = random.new(seed)
+  for scale in Scale.all {
+    track = scale.random_track(edit rng)
+    other = scale.random_track(edit rng)
+    var probes = List<Duration>()
+    for _ in 0..4 { probes.push(scale.random_beats(edit rng, -2, 12)) }
+    check_chart(track, other, probes)
   }
 }
 
@@ -95,4 +105,21 @@ test "each scale's random tracks give every kind of report" {
   expect reports.count(report => report.encounters.size > 0 and report.unknown.size > 0) >= 5
   expect reports.any(report => report.encounters.any(encounter => encounter.has_no_start))
   expect reports.any(report => report.encounters.any(encounter => encounter.has_no_end))
+}
+
+test "each scale's random tracks give every kind of block" {
+  scale = each(Scale.all)
+  var rng = random.new(1), blocks = List<Block>()
+  latest = 12 * scale.beat * 1us
+  for _ in 0..100 {
+    track = scale.random_track(edit rng)
+    blocks += chart_delays(track, [scale.random_track(edit rng)], 0s, latest).blocks
+  }
+
+  for reason in Reason.all {
+    alike = blocks.filter(block => block.reason == reason)
+    expect alike.count(block => 0s < block.first and block.last < latest) >= 1
+    expect alike.count(block => block.last == latest and not block.has_no_end) >= 1
+    expect alike.count(block => block.has_no_end) >= 1
+  }
 }

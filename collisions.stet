@@ -3,10 +3,11 @@
 // Any leg of one might meet any leg of the other. So the search keeps halving the tracks, and drops
 // two sections that are far apart, or could only meet at delays that don't need looking at.
 
+import ./apart { are_far_apart }
 import ./findings { reach }
 import ./passing { Passing, piece }
 import ./runs { Run, Runs }
-import ./tracks { Coordinate, Sample, Track }
+import ./tracks { Sample, Track }
 
 // Some of a track's legs, by number. Both ends are included.
 data Section { first: Size, last: Size } where first <= last
@@ -38,7 +39,9 @@ fn search(
   ) else return
 
   delays = found.trim(overlapping) else return
-  if bounds(track, ours).is_beyond(bounds(other, theirs), reach(track, other)) { return }
+  if are_far_apart(samples_in(track, ours), samples_in(other, theirs), reach(track, other)) {
+    return
+  }
 
   // The half with the earlier delays goes first, since that's the quicker order to add them in.
   if ours.last - ours.first > theirs.last - theirs.first {
@@ -63,39 +66,6 @@ fn Section.halves(self) -> (Section, Section) {
   (Section { first: @first, last: middle }, Section { first: middle + 1, last: @last })
 }
 
-data Extent { low: Coordinate, high: Coordinate }
-
-// A box whose sides are parallel to the axes.
-data Bounds { x: Extent, y: Extent, z: Extent }
-
-fn bounds(track: Track, section: Section) -> Bounds {
-  start = track.leg(section.first).from
-  var box = Bounds { x: Extent(start.x), y: Extent(start.y), z: Extent(start.z) }
-  for sample in track.samples[section.first..min(section.last + 1, track.samples.size)] {
-    box = Bounds {
-      x: box.x.including(sample.x),
-      y: box.y.including(sample.y),
-      z: box.z.including(sample.z),
-    }
-  }
-
-  box
-}
-
-fn Extent.new(at: Coordinate) -> Extent { Extent { low: at, high: at } }
-
-fn Extent.including(self, at: Coordinate) -> Extent {
-  Extent { low: min(@low, at), high: max(@high, at) }
-}
-
-// The distances here are in a Length's units.
-fn Extent.distance_to(self, other: Extent) -> Int {
-  max(max(@low.units - other.high.units, other.low.units - @high.units), 0)
-}
-
-fn Bounds.is_beyond(self, other: Bounds, distance: Int) -> Bool {
-  x = i128(@x.distance_to(other.x))
-  y = i128(@y.distance_to(other.y))
-  z = i128(@z.distance_to(other.z))
-  x * x + y * y + z * z > i128(distance) * distance
+fn samples_in(track: Track, section: Section) -> [Sample] {
+  track.samples[max(section.first - 1, 0)..min(section.last + 1, track.samples.size)]
 }

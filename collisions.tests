@@ -1,4 +1,4 @@
-import ./tracks { Length, Presence }
+import ./tracks { Coordinate, Length, Presence, Sample }
 
 // Goes through these places on the x axis, one each second.
 fn along_x(places: [Int], y: Coordinate = 0, ends: Presence = :absent) -> Track {

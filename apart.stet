@@ -1,0 +1,72 @@
+// A quick way to show that two paths never come near each other, whatever their timing.
+//
+// Floats guess a direction in which one path lies beyond the other, and whole numbers check it. So
+// a bad guess only costs time.
+
+import ./tracks { Sample }
+
+// The length of a Direction, or a little more.
+const unit = 1 << 30
+
+type Component = Int where -unit <= it <= unit
+data Direction { x: Component, y: Component, z: Component }
+
+// If this returns true, all of one path is more than `reach` from all of the other.
+internal fn are_far_apart(ours: [Sample], theirs: [Sample], reach: Int) -> Bool {
+  require not ours.is_empty(), not theirs.is_empty()
+
+  direction = guess_direction(ours, theirs)
+  Direction { x, y, z } = direction
+  if x * x + y * y + z * z > unit * unit { return false }
+
+  var lowest = direction.height(ours[0]), highest = direction.height(theirs[0])
+  for sample in ours { lowest = min(lowest, direction.height(sample)) }
+  for sample in theirs { highest = max(highest, direction.height(sample)) }
+  lowest - highest > i128(reach) * unit
+}
+
+fn Direction.height(self, sample: Sample) -> i128 {
+  i128(@x) * sample.x.units + i128(@y) * sample.y.units + i128(@z) * sample.z.units
+}
+
+// Takes each path as a straight line, and points from theirs to ours at about where they're
+// nearest.
+fn guess_direction(ours: [Sample], theirs: [Sample]) -> Direction {
+  require not ours.is_empty(), not theirs.is_empty()
+
+  our_move = Vector.between(ours[0], ours[ours.size - 1])
+  their_move = Vector.between(theirs[0], theirs[theirs.size - 1])
+  our_start = Vector.between(theirs[0], ours[0])
+  there = their_move.nearest_to(our_start.plus(our_move.times(0.5)))
+  here = our_start.plus(our_move.nearest_to(there.plus(our_start.times(-1.0))))
+
+  offset = here.plus(there.times(-1.0))
+  Vector { x, y, z } = offset.times(F64(unit - 1) / offset.dot(offset).sqrt())
+  Direction {
+    x: x.to_int_clamped(-unit, unit),
+    y: y.to_int_clamped(-unit, unit),
+    z: z.to_int_clamped(-unit, unit),
+  }
+}
+
+data Vector { x: F64, y: F64, z: F64 }
+
+fn Vector.between(from: Sample, to: Sample) -> Vector {
+  Vector {
+    x: F64(to.x.units - from.x.units),
+    y: F64(to.y.units - from.y.units),
+    z: F64(to.z.units - from.z.units),
+  }
+}
+
+fn Vector.plus(self, other: Vector) -> Vector {
+  Vector { x: @x + other.x, y: @y + other.y, z: @z + other.z }
+}
+
+fn Vector.times(self, n: F64) -> Vector { Vector { x: @x * n, y: @y * n, z: @z * n } }
+fn Vector.dot(self, other: Vector) -> F64 { @x * other.x + @y * other.y + @z * other.z }
+
+// Returns the point from the origin to this one that's nearest to `point`.
+fn Vector.nearest_to(self, point: Vector) -> Vector {
+  if @dot(self) == 0.0 { self } else { @times((@dot(point) / @dot(self)).clamp(0.0, 1.0)) }
+}

@@ -15,6 +15,13 @@ data Section { first: Size, last: Size } where first <= last
 // Returns the delays in the range at which `track` would be too close to `other`.
 internal fn too_close_delays(track: Track, other: Track, range: Run) -> Runs {
   var found = Runs()
+
+  // A thing that's hit while it waits, or once it has finished, may rule out all later delays.
+  // Finding that first saves looking at the legs that meet at those.
+  finished = Section { first: other.samples.size, last: other.samples.size }
+  search(edit found, track, Section { first: 0, last: 0 }, other, all_legs(other), range)
+  search(edit found, track, all_legs(track), other, finished, range)
+
   search(edit found, track, all_legs(track), other, all_legs(other), range)
   found
 }

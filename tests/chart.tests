@@ -1,5 +1,5 @@
 import nearmiss {
-  BackwardRange, Block, Chart, Coordinate, Presence, Sample, Track, Window, chart_delays,
+  BackwardRange, Block, Chart, Coordinate, Length, Presence, Sample, Track, Window, chart_delays,
 }
 
 fn robot(
@@ -159,4 +159,20 @@ test "a range is refused if either end would move a sample out of range" {
 
 test "a range is refused even though its earlier delays are clear" {
   expect chart_delays(north(), [east()], 2s, (1 << 60) * 1us) fails :time_out_of_range(1)
+}
+
+// Goes 100 m and back every 20 s, through the origin.
+fn shuttle(samples: Size, is_northward: Bool) -> Track {
+  robot(List.filled_by(samples, step => {
+    place: Coordinate = Length.units((50 - (step % 20 - 10).abs() * 10) * 1_000_000)
+    if is_northward { Sample(step * 1s, 0, place) } else { Sample(step * 1s, place, 0) }
+  }))
+}
+
+// Looking at each of the 100 million crossings at later delays would take far too long.
+test "long routes are marked quickly, whether or not there's a later opening" {
+  // The other track finishes at the crossing, just as this one last passes it, or 1000s later.
+  (samples, has_no_end) = each((100_006, true), (101_006, false))
+  chart = chart_delays(shuttle(100_011, true), [shuttle(samples, false)], 0s, 0s)
+  expect chart.blocks == [Block { ..too_close(0, 0s, 0s), has_no_end }]
 }

@@ -1,7 +1,7 @@
 # nearmiss
 A Stet package that finds when things moving along timed paths come too close, even between
 samples. Use it to check robot schedules or animation plans, and to pick a start delay that keeps a
-new track clear.
+new track clear, or chart all the delays that do.
 
 Add it to your project with `stet add PATH/TO/THIS/FOLDER local/nearmiss`, and then:
 
@@ -50,8 +50,8 @@ too close from 4.292893s to 5.707107s
 start 2s later
 ```
 
-demo/main.stet is a longer example, with a gap in it. Build it with `stet build demo/main.stet -o
-tmp/demo`, and run tmp/demo.
+demo/main.stet is a longer example, with a gap and a chart in it. Build it with `stet build
+demo/main.stet -o tmp/demo`, and run tmp/demo.
 
 ## The calls
 | Call | What it does |
@@ -62,6 +62,7 @@ tmp/demo`, and run tmp/demo.
 | `compare(a, b)` | A `Report`, with the `closest` approach, the `encounters` and the `unknown` spans. Each encounter has a `start`, an `end`, its own `closest`, and the marks `has_no_start` and `has_no_end`. An approach has a `time` and a `distance` between centres. |
 | `is_clear(a, b)` | True if there's no encounter and nothing is unknown. An empty list of encounters doesn't show that by itself. |
 | `first_clear_delay(track, others, candidates)` | The earliest candidate at which `track` is clear of all the others, or none. It fails if a delay that it tries does. |
+| `chart_delays(track, others, earliest, latest)` | A `Chart` of every delay in that range, with the `windows` that are clear and the `blocks` that rule out the rest. See below. |
 
 - **Too close** means no farther apart than the two radii added together, so touching counts.
 - **Gaps.** Between two samples that are more than `max_gap` apart, the position is unknown. No
@@ -92,6 +93,62 @@ tmp/demo`, and run tmp/demo.
 - **Speed.** The work is linear in the samples that overlap, and a search repeats it for each
   candidate and each other track, even if the conflict comes early. A parked thing overlaps all of
   the other's samples on that side. Comparing two tracks of a million samples takes a second or two.
+
+## Charting delays
+`chart_delays` needs no candidates. It accounts for every whole microsecond of delay from `earliest`
+to `latest`, so it shows how much leeway there is, and who's in the way. Delays may be negative.
+
+```stet
+import local/nearmiss { Sample, Track, chart_delays }
+
+fn robot(take samples: List<Sample>) -> Track {
+  Track.new(samples, radius: 0.5, max_gap: none, before: :parked, after: :parked)
+}
+
+fn main() {
+  // The other robot crosses this one's route, and then comes back to park on the crossing.
+  north = robot([Sample(0s, 0, -5), Sample(10s, 0, 5)])
+  other = robot([Sample(0s, -5, 0), Sample(10s, 5, 0), Sample(15s, 0, 0)])
+
+  chart = chart_delays(north, [other], earliest: 0s, latest: 20s)
+  for window in chart.windows { Console.print("clear from {window.first} to {window.last}") }
+  for block in chart.blocks {
+    until = if block.has_no_end { "for ever" } else { "to {block.last}" }
+    Console.print("track {block.other} is {block.reason} from {block.first} {until}")
+  }
+}
+```
+```text
+clear from 1.414214s to 8.585786s
+track 0 is too_close from 0s to 1.414213s
+track 0 is too_close from 8.585787s for ever
+```
+
+The range, each window and each block include both their ends, and may be a single delay.
+
+- **A `Window`** is an unbroken run of delays, from `first` to `last`, at which the track is known
+  to be clear of all the others. Windows are in order, and no two are adjacent.
+- **A `Block`** is an unbroken run of delays that one track rules out for one `reason`. `other` is
+  that track's place in the list, counted from 0. The reason is `:too_close` if `compare` would
+  report an encounter, and `:unknown` if it would report an unknown span, whichever track has the
+  gap. Blocks for different tracks or reasons are never joined, and may overlap. They're ordered by
+  `first`, then by `other`, then too close before unknown. The others aren't checked against each
+  other.
+- **Waiting won't help** if a block is marked `has_no_end`. It reaches `latest`, and the same track
+  rules out every later delay too, however large, for the same reason. So find another route or
+  parking place. Its `last` is still `latest`. An unmarked block doesn't promise a later window,
+  since another block may begin before it ends.
+- **It fails** with `BackwardRange` if `earliest` is after `latest`, and with the `TrackError` that
+  `delayed` gives if either would move a sample out of range. It fails for nothing else.
+- **Speed** doesn't depend on the microseconds in the range, so a year is fine. For each other
+  track, the work is about n log n in the two tracks' samples, plus a few microseconds for each pair
+  of legs (the moves between samples) that pass near each other and overlap in time at some delay in
+  the range. A pair is skipped if its delays are already ruled out. At worst that's the product of
+  the two tracks' samples, and it's slower still if one track gives hundreds of thousands of blocks.
+  Deciding a mark may take a chart of later delays, up to twice as far past `latest` as the block
+  really goes, or as the other track's last sample. A trip of 1,000 samples against 40 like it, over
+  15 minutes of delays, takes about 0.2 s on a grid of aisles. It takes 2 to 4 s if all 40 graze it
+  from end to end, or lap the same small circle.
 
 ## What's proved
 These hold for tracks of any size, and at every fraction of a microsecond. They're about the samples

@@ -1,7 +1,7 @@
 // Plans a cart's trip across a warehouse, past a forklift and a cleaning robot. Distances are in
 // metres.
 
-import nearmiss { Encounter, Sample, Track, compare, first_clear_delay }
+import nearmiss { Block, Encounter, Sample, Track, chart_delays, compare, first_clear_delay }
 
 // Drives east along the main aisle, and stops for a while at the crossing.
 fn forklift() -> Track {
@@ -47,6 +47,31 @@ fn print_report(title: Str, first: Track, second: Track) {
   for gap in report.unknown { Console.print("  unknown from {gap.start} to {gap.end}") }
 }
 
+fn describe_block(block: Block, name: Str) -> Text {
+  problem = match block.reason {
+    :too_close => "too close to the {name}"
+    :unknown => "not known to be clear of the {name}"
+  }
+
+  if block.has_no_end {
+    "{problem} from {block.first} on, so waiting won't help"
+  } else {
+    "{problem} from {block.first} to {block.last}"
+  }
+}
+
+fn print_chart(title: Str, track: Track, others: [Track], names: [Str]) {
+  chart = chart_delays(track, others, 0s, 1m)
+  Console.print(title)
+  for window in chart.windows {
+    Console.print("  clear from {window.first} to {window.last}")
+  }
+
+  for block in chart.blocks {
+    Console.print("  {describe_block(block, names[block.other])}")
+  }
+}
+
 fn main() {
   print_report("Cart and forklift", cart(), forklift())
   print_report("Cart and cleaner", cart(), cleaner())
@@ -55,4 +80,6 @@ fn main() {
     some(delay) => Console.print("Start the cart {delay} later.")
     none => Console.print("None of those delays is known to be clear.")
   }
+
+  print_chart("The cart's delays", cart(), [forklift(), cleaner()], ["forklift", "cleaner"])
 }

@@ -13,6 +13,10 @@ test "the cart waits for the forklift, and then for the cleaner's gap to end" {
     "  closest known approach: 3.605552 m at 16s",
     "  unknown from 4s to 12s",
     "Start the cart 12s later.",
+    "The cart's delays",
+    "  clear from 12s to 60s",
+    "  too close to the forklift from 0s to 3.67705s",
+    "  not known to be clear of the cleaner from 0s to 11.999999s",
   ]
 }
 
@@ -28,4 +32,10 @@ test "an encounter isn't given a start or an end that it doesn't have" {
   )
 
   expect compare(first, second).encounters.map(describe) == [expected]
+}
+
+test "a block isn't given an end that it doesn't have" {
+  blocks = chart_delays(cart(), [crate_at(0)], 0s, 1m).blocks
+  expect blocks.map(block => describe_block(block, "crate"))
+    == ["too close to the crate from 0s on, so waiting won't help"]
 }

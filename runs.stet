@@ -11,17 +11,25 @@ internal data Run { first: Delay, last: Delay } where first <= last
 
 // Returns the part of the run that's from `first` to `last`, or none if there isn't any.
 internal fn Run.within(self, first: Int, last: Int) -> Run? {
+  claim (result is none) == (max(@first, first) > min(@last, last))
+  claim if result is some(run) { run.first == max(@first, first) and run.last == min(@last, last) }
+
   if max(@first, first) > min(@last, last) { return none }
   Run { first: max(@first, first), last: min(@last, last) }
 }
 
 // The runs are in order, and each is as long as it can be.
 internal type Runs { pub readonly list: List<Run> }
+  claim every later in 0..@list.size {
+    every earlier in 0..later { @list[earlier].last + 1 < @list[later].first }
+  }
 
 internal fn Runs.new() -> Runs { Runs { list: [] } }
 
 // This moves the runs that come later, so it's quickest to add them roughly in order.
 internal fn Runs.add(edit self, run: Run) {
+  claim every delay: Int { @has(delay) == ((old self).has(delay) or run.has(delay)) }
+
   // The runs in `start..end` overlap the new one, or are next to it.
   start = @list.partition_point(listed => listed.last + 1 < run.first)
   end = @list.partition_point(listed => listed.first <= run.last + 1)
@@ -36,20 +44,38 @@ internal fn Runs.add(edit self, run: Run) {
 
 // Cuts the set's delays off both ends of a run. Returns none if the set has all of it.
 internal fn Runs.trim(self, run: Run) -> Run? {
+  claim if result is some(rest) {
+    run.has(rest.first) and run.has(rest.last) and not @has(rest.first)
+  }
+
+  claim every delay in run.first..=run.last {
+    @has(delay) or (result is some(rest) and rest.has(delay))
+  }
+
   first = if @run_at(run.first) is some(listed) { listed.last + 1 } else { run.first }
   last = if @run_at(run.last) is some(listed) { listed.first - 1 } else { run.last }
   run.within(first, last)
 }
 
 fn Runs.run_at(self, delay: Delay) -> Run? {
+  claim (result is not none) == @has(delay)
+  claim if result is some(run) { @list.has(run) and run.has(delay) }
+
   listed = try @list.get(@list.partition_point(listed => listed.last < delay))
   if listed.first <= delay { listed } else { none }
 }
 
 // Returns the delays in the range that the set doesn't have.
 internal fn Runs.missing_from(self, range: Run) -> Runs {
+  claim every delay: Int { result.has(delay) == (range.has(delay) and not @has(delay)) }
+
   var missing = Runs(), next: Int = range.first
-  for listed in @list {
+  for index, listed in @list {
+    invariant next == if index == 0 { range.first } else { @list[index - 1].last + 1 }
+    invariant every delay: Int {
+      missing.has(delay) == (range.has(delay) and delay < next and not @has(delay))
+    }
+
     if range.within(next, listed.first - 1) is some(run) { missing.add(run) }
     next = listed.last + 1
   }
@@ -57,3 +83,8 @@ internal fn Runs.missing_from(self, range: Run) -> Runs {
   if range.within(next, range.last) is some(run) { missing.add(run) }
   missing
 }
+
+// The claims above are written in terms of these definitions.
+
+internal spec fn Run.has(self, delay: Int) -> Bool { @first <= delay <= @last }
+internal spec fn Runs.has(self, delay: Int) -> Bool { any run in @list { run.has(delay) } }

@@ -12,7 +12,9 @@ internal data Run { first: Delay, last: Delay } where first <= last
 // Returns the part of the run that's from `first` to `last`, or none if there isn't any.
 internal fn Run.within(self, first: Int, last: Int) -> Run? {
   claim (result is none) == (max(@first, first) > min(@last, last))
-  claim if result is some(run) { run.first == max(@first, first) and run.last == min(@last, last) }
+  claim if result is some(run) {
+    run.first == max(@first, first) and run.last == min(@last, last)
+  }
 
   if max(@first, first) > min(@last, last) { return none }
   Run { first: max(@first, first), last: min(@last, last) }
@@ -87,4 +89,7 @@ internal fn Runs.missing_from(self, range: Run) -> Runs {
 // The claims above are written in terms of these definitions.
 
 internal spec fn Run.has(self, delay: Int) -> Bool { @first <= delay <= @last }
-internal spec fn Runs.has(self, delay: Int) -> Bool { any run in @list { run.has(delay) } }
+
+internal spec fn Runs.has(self, delay: Int) -> Bool {
+  any run in @list { run.has(delay) }
+}

@@ -124,6 +124,14 @@ internal fn Separation.minimum(self, start: Tick, end: Tick) -> Minimum {
 // Returns the minimum's distance without its time, which needn't then fit in a Tick.
 internal fn Separation.least(self, start: Int, end: Int) -> Squared {
   require start <= end
+  claim every time: Instant {
+    if time.is_in(start, end) { result.value().is_at_most(@value(time)) }
+  } by {
+    least_is_least(self, start, end, time)
+  }
+
+  claim @least_at(start, end).is_in(start, end)
+    and result.value().equals(@value(@least_at(start, end)))
 
   if @trend(start) >= 0 { return @at(start) }
   if @trend(end) <= 0 { return @at(end) }
@@ -165,11 +173,31 @@ internal fn Squared.compare_with(self, distance: Int) -> Int {
 // A squared distance went from `before` to this in so many steps. Returns how many more would take
 // it down to `reach` at that rate, rounded up. Returns none if it didn't fall, or no Int is enough.
 internal fn Squared.steps_to(self, reach: Int, before: Squared, steps: Int) -> Int? {
+  proved require steps > 0, not @value().is_at_most(square(reach))
+  claim if result is some(enough) { enough > 0 }
+  claim every more in 0..=Int.max_value() {
+    if line_reaches(before.value(), @value(), steps, more, reach) {
+      result is some(enough) and enough <= more
+    }
+  } by {
+    line_falls(before.value(), @value(), steps, more, reach)
+  }
+
   fall = before.numerator.mul(@denominator).sub(@numerator.mul(before.denominator))
   if fall.sign() <= 0 { return none }
 
   left = @numerator.sub(@denominator.mul_int(reach).mul_int(reach)).mul(before.denominator)
-  (left.mul_int(steps).div_rounded(fall, :ceiling) else panic("it fell")).to_int()
+  needed = left.mul_int(steps).div_rounded(fall, :ceiling) else panic("it fell")
+  prove (needed.value() - 1) * fall.value() < left.value() * steps <= needed.value() * fall.value()
+  prove every more in 0..=Int.max_value() {
+    if line_reaches(before.value(), @value(), steps, more, reach) { needed.value() <= more }
+  } by {
+    line_falls(before.value(), @value(), steps, more, reach)
+    prove left.value() * steps <= more * fall.value()
+  }
+
+  prove needed.value() > 0
+  needed.to_int()
 }
 
 // Returns the time within `reach`, widened to whole ticks. The two must come within it somewhere
@@ -275,6 +303,18 @@ internal spec fn Separation.value(self, time: Instant) -> Fraction {
     numerator: @a.value() * n * n + 2 * @b.value() * n * d + @c.value() * d * d,
     denominator: @scale.value() * d * d,
   }
+}
+
+// The line through two squared distances, `steps` apart, is within reach `more` steps later.
+internal spec fn line_reaches(
+  before: Fraction,
+  now: Fraction,
+  steps: Int,
+  more: Int,
+  reach: Int,
+) -> Bool {
+  (steps + more) * (now.numerator - reach * reach * now.denominator) * before.denominator
+    <= more * (before.numerator - reach * reach * before.denominator) * now.denominator
 }
 
 spec fn Separation.slope(self, tick: Int) -> Int { @a.value() * tick + @b.value() }

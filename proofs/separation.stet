@@ -176,7 +176,7 @@ proof fn squares_expand(
   claim squared_between(p, q).denominator == durations * durations * d * d * d * d
 }
 
-proof fn scaled_square(n: Int, scale: Int) {
+internal proof fn scaled_square(n: Int, scale: Int) {
   require scale >= 0
   claim n * n * scale >= 0
   claim if n != 0 and scale > 0 { n * n * scale > 0 }
@@ -287,4 +287,15 @@ proof fn near_throughout(
       near_halfway(apart, reach, tick)
     }
   }
+}
+
+// A line that's out of reach only comes within it by falling.
+proof fn line_falls(before: Fraction, now: Fraction, steps: Int, more: Int, reach: Int) {
+  require steps > 0, more >= 0, not now.is_at_most(square(reach))
+
+  spec fall = before.numerator * now.denominator - now.numerator * before.denominator
+  spec left = (now.numerator - now.denominator * reach * reach) * before.denominator
+  claim line_reaches(before, now, steps, more, reach) == (left * steps <= more * fall)
+  claim left * steps > 0
+  claim if left * steps <= more * fall { fall > 0 }
 }

@@ -78,7 +78,7 @@ spec fn difference(p: Place, q: Place) -> Place {
   }
 }
 
-spec fn squared_length(p: Place) -> Fraction {
+pub spec fn squared_length(p: Place) -> Fraction {
   Fraction { numerator: p.x * p.x + p.y * p.y + p.z * p.z, denominator: p.parts * p.parts }
 }
 

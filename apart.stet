@@ -3,7 +3,11 @@
 // Floats guess a direction in which one path lies beyond the other, and whole numbers check it. So
 // a bad guess only costs time.
 
-import ./tracks { Sample }
+part proofs/apart
+
+import ./meaning { Instant, Place, square, squared_between }
+import ./separation { along, place_on, scaled_square }
+import ./tracks { Leg, Sample }
 
 // The length of a Direction, or a little more.
 const unit = 1 << 30
@@ -13,15 +17,42 @@ data Direction { x: Component, y: Component, z: Component }
 
 // If this returns true, all of one path is more than `reach` from all of the other.
 internal fn are_far_apart(ours: [Sample], theirs: [Sample], reach: Int) -> Bool {
-  require not ours.is_empty(), not theirs.is_empty()
+  require not ours.is_empty(), not theirs.is_empty(), reach >= 0
+  claim every first: Leg {
+    every second: Leg {
+      if result and is_among(first, ours) and is_among(second, theirs) {
+        stay_apart(first, second, reach)
+      }
+    }
+  }
 
   direction = guess_direction(ours, theirs)
   Direction { x, y, z } = direction
   if x * x + y * y + z * z > unit * unit { return false }
 
   var lowest = direction.height(ours[0]), highest = direction.height(theirs[0])
-  for sample in ours { lowest = min(lowest, direction.height(sample)) }
-  for sample in theirs { highest = max(highest, direction.height(sample)) }
+  for index, sample in ours {
+    invariant every done in ours[..index] { lowest <= direction.height(done) }
+
+    lowest = min(lowest, direction.height(sample))
+  }
+
+  for index, sample in theirs {
+    invariant every done in theirs[..index] { direction.height(done) <= highest }
+
+    highest = max(highest, direction.height(sample))
+  }
+
+  prove every first: Leg {
+    every second: Leg {
+      if lowest - highest > reach * unit and is_among(first, ours) and is_among(second, theirs) {
+        stay_apart(first, second, reach)
+      }
+    }
+  } by {
+    heights_keep_apart(direction, first, lowest, second, highest, reach)
+  }
+
   lowest - highest > i128(reach) * unit
 }
 
@@ -69,4 +100,27 @@ fn Vector.dot(self, other: Vector) -> F64 { @x * other.x + @y * other.y + @z * o
 // Returns the point from the origin to this one that's nearest to `point`.
 fn Vector.nearest_to(self, point: Vector) -> Vector {
   if @dot(self) == 0.0 { self } else { @times((@dot(point) / @dot(self)).clamp(0.0, 1.0)) }
+}
+
+// The claims above are written in terms of these definitions.
+
+internal spec fn is_among(leg: Leg, samples: [Sample]) -> Bool {
+  samples.has(leg.from) and samples.has(leg.to)
+}
+
+internal spec fn is_on_leg(leg: Leg, time: Instant) -> Bool {
+  leg.from == leg.to
+    or (leg.from.time < leg.to.time and time.is_in(leg.from.time.micros(), leg.to.time.micros()))
+}
+
+// No place on one leg is within reach of any place on the other.
+internal spec fn stay_apart(first: Leg, second: Leg, reach: Int) -> Bool {
+  every ours: Instant {
+    every theirs: Instant {
+      if is_on_leg(first, ours) and is_on_leg(second, theirs) {
+        not squared_between(place_on(first, ours), place_on(second, theirs))
+          .is_at_most(square(reach))
+      }
+    }
+  }
 }

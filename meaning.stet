@@ -171,3 +171,32 @@ pub spec fn is_closest(a: Track, b: Track, time: Instant, start: Int, end: Int) 
 pub spec fn stays_clear(a: Track, b: Track) -> Bool {
   every time: Instant { not is_unknown(a, b, time) and not is_too_close(a, b, time) }
 }
+
+// The rest describe `a` as if it started `delay` ticks later, with no limit on how large that is.
+
+pub spec fn are_both_present(a: Track, delay: Int, b: Track, time: Instant) -> Bool {
+  is_present(a, time.minus(delay)) and is_present(b, time)
+}
+
+pub spec fn is_either_in_gap(a: Track, delay: Int, b: Track, time: Instant) -> Bool {
+  is_in_gap(a, time.minus(delay)) or is_in_gap(b, time)
+}
+
+pub spec fn would_be_too_close_at(a: Track, delay: Int, b: Track, time: Instant) -> Bool {
+  squared = squared_between(place_at(a, time.minus(delay)), place_at(b, time))
+  are_both_present(a, delay, b, time)
+    and not is_either_in_gap(a, delay, b, time)
+    and squared.is_at_most(square(a.radius.units + b.radius.units))
+}
+
+pub spec fn would_be_unknown_at(a: Track, delay: Int, b: Track, time: Instant) -> Bool {
+  are_both_present(a, delay, b, time) and is_either_in_gap(a, delay, b, time)
+}
+
+pub spec fn would_be_too_close(a: Track, delay: Int, b: Track) -> Bool {
+  any time: Instant { would_be_too_close_at(a, delay, b, time) }
+}
+
+pub spec fn would_be_unknown(a: Track, delay: Int, b: Track) -> Bool {
+  any time: Instant { would_be_unknown_at(a, delay, b, time) }
+}

@@ -1,0 +1,136 @@
+part of apart
+
+// The height of a place, times its parts.
+spec fn Direction.scaled_height(self, place: Place) -> Int {
+  @x * place.x + @y * place.y + @z * place.z
+}
+
+// A leg's height is always between those of its two samples.
+proof fn height_is_between(direction: Direction, leg: Leg, time: Instant, limit: Int) {
+  require is_on_leg(leg, time)
+
+  spec place = place_on(leg, time)
+  spec from = direction.height(leg.from)
+  spec to = direction.height(leg.to)
+  claim if limit <= from and limit <= to { limit * place.parts <= direction.scaled_height(place) }
+  claim if from <= limit and to <= limit { direction.scaled_height(place) <= limit * place.parts }
+
+  done = (time.tick - leg.from.time.micros()) * time.parts + time.part
+  prove direction.scaled_height(place) == from * (place.parts - done) + to * done
+  if leg.from != leg.to { mean_is_between(from, to, done, place.parts, limit) }
+}
+
+proof fn mean_is_between(from: Int, to: Int, done: Int, whole: Int, limit: Int) {
+  require 0 <= done <= whole
+  claim if limit <= from and limit <= to { limit * whole <= from * (whole - done) + to * done }
+  claim if from <= limit and to <= limit { from * (whole - done) + to * done <= limit * whole }
+}
+
+proof fn heights_keep_apart(
+  direction: Direction,
+  first: Leg,
+  lowest: Int,
+  second: Leg,
+  highest: Int,
+  reach: Int,
+) {
+  require direction.is_short(), reach >= 0, lowest - highest > reach * unit
+  require lowest <= direction.height(first.from), lowest <= direction.height(first.to)
+  require direction.height(second.from) <= highest, direction.height(second.to) <= highest
+  claim stay_apart(first, second, reach)
+
+  prove every ours: Instant {
+    every theirs: Instant {
+      if is_on_leg(first, ours) and is_on_leg(second, theirs) {
+        not squared_between(place_on(first, ours), place_on(second, theirs))
+          .is_at_most(square(reach))
+      }
+    }
+  } by {
+    height_is_between(direction, first, ours, lowest)
+    height_is_between(direction, second, theirs, highest)
+    places_are_apart(
+      direction,
+      place_on(first, ours),
+      lowest,
+      place_on(second, theirs),
+      highest,
+      reach,
+    )
+  }
+}
+
+spec fn Direction.is_short(self) -> Bool { @x * @x + @y * @y + @z * @z <= unit * unit }
+
+proof fn places_are_apart(
+  direction: Direction,
+  p: Place,
+  lowest: Int,
+  q: Place,
+  highest: Int,
+  reach: Int,
+) {
+  require direction.is_short(), reach >= 0, lowest - highest > reach * unit
+  require lowest * p.parts <= direction.scaled_height(p),
+    direction.scaled_height(q) <= highest * q.parts
+  claim not squared_between(p, q).is_at_most(square(reach))
+
+  offset = Place {
+    x: p.x * q.parts - q.x * p.parts,
+    y: p.y * q.parts - q.y * p.parts,
+    z: p.z * q.parts - q.z * p.parts,
+    parts: p.parts * q.parts,
+  }
+
+  prove direction.scaled_height(offset)
+    == direction.scaled_height(p) * q.parts - direction.scaled_height(q) * p.parts
+  difference_is_large(
+    direction.scaled_height(p),
+    p.parts,
+    lowest,
+    direction.scaled_height(q),
+    q.parts,
+    highest,
+    reach * unit,
+  )
+  height_is_at_most_length(direction, offset)
+  squaring_keeps_order(reach * unit * offset.parts, direction.scaled_height(offset))
+}
+
+proof fn difference_is_large(
+  p: Int,
+  p_parts: Int,
+  lowest: Int,
+  q: Int,
+  q_parts: Int,
+  highest: Int,
+  limit: Int,
+) {
+  require p_parts > 0,
+    q_parts > 0,
+    lowest * p_parts <= p,
+    q <= highest * q_parts,
+    lowest - highest > limit
+  claim p * q_parts - q * p_parts > limit * (p_parts * q_parts)
+}
+
+proof fn squaring_keeps_order(low: Int, high: Int) {
+  require 0 <= low < high
+  claim low * low < high * high
+}
+
+// This is the Cauchy-Schwarz inequality. What's left over is the square of the cross product.
+proof fn height_is_at_most_length(direction: Direction, place: Place) {
+  require direction.is_short()
+
+  spec height = direction.scaled_height(place)
+  spec squared = place.x * place.x + place.y * place.y + place.z * place.z
+  claim height * height <= unit * unit * squared
+
+  Direction { x, y, z } = direction
+  scaled_square(x * place.y - y * place.x, 1)
+  scaled_square(y * place.z - z * place.y, 1)
+  scaled_square(z * place.x - x * place.z, 1)
+  prove height * height <= (x * x + y * y + z * z) * squared
+  prove squared >= 0
+}

@@ -3,17 +3,34 @@
 // Any leg of one might meet any leg of the other. So the search keeps halving the tracks, and drops
 // two sections that are far apart, or could only meet at delays that don't need looking at.
 
-import ./apart { are_far_apart }
+part proofs/collisions
+
+import ./apart { are_far_apart, is_among, is_on_leg, stay_apart }
+import ./meaning {
+  Instant, is_in_gap, is_present, place_at, reached, square, squared_between, tick_of,
+  would_be_too_close, would_be_too_close_at,
+}
+import ./proofs/stretches { is_same_place, leg_gives_place, same_distance }
+import ./proofs/waiting { among_samples }
+import ./separation { is_transitive, place_on }
 import ./findings { reach }
 import ./passing { Passing, piece }
-import ./runs { Run, Runs }
-import ./tracks { Sample, Track }
+import ./runs { Delay, Run, Runs }
+import ./tracks { Leg, Sample, Track }
 
 // Some of a track's legs, by number. Both ends are included.
 data Section { first: Size, last: Size } where first <= last
 
 // Returns the delays in the range at which `track` would be too close to `other`.
 internal fn too_close_delays(track: Track, other: Track, range: Run) -> Runs {
+  claim every delay: Int {
+    result.has(delay) == (range.has(delay) and would_be_too_close(track, delay, other))
+  } by {
+    if range.has(delay) and would_be_too_close(track, delay, other) {
+      too_close_is_meeting(track, other, delay)
+    }
+  }
+
   var found = Runs()
 
   // A thing that's hit while it waits, or once it has finished, may rule out all later delays.
@@ -38,7 +55,29 @@ fn search(
   theirs: Section,
   range: Run,
 ) {
+  proved require ours.last <= track.samples.size, theirs.last <= other.samples.size
+  claim every delay: Int {
+    if (old found).has(delay)
+        or (range.has(delay) and sections_meet(track, ours, other, theirs, delay)) {
+      found.has(delay)
+    }
+  }
+
+  claim every delay: Int {
+    if found.has(delay) {
+      (old found).has(delay) or (range.has(delay) and would_be_too_close(track, delay, other))
+    }
+  }
+
   decreases ours.last - ours.first + theirs.last - theirs.first
+
+  prove every delay: Int {
+    if sections_meet(track, ours, other, theirs, delay) {
+      is_possible(track, ours, other, theirs, delay)
+    }
+  } by {
+    meeting_is_possible(track, ours, other, theirs, delay)
+  }
 
   overlapping = range.within(
     piece(other, theirs.first).start - piece(track, ours.last).end,
@@ -60,10 +99,21 @@ fn search(
     search(edit found, track, ours, other, early, range)
     search(edit found, track, ours, other, late, range)
   } else {
-    (first, second) = (piece(track, ours.first), piece(other, theirs.first))
-    passing = Passing { first, second, reach: reach(track, other) }
+    passing = passing_of(track, ours.first, other, theirs.first)
+    prove every delay: Int {
+      if passing.meets(delay) { would_be_too_close(track, delay, other) }
+    } by {
+      meeting_is_too_close(track, ours.first, other, theirs.first, delay)
+    }
+
     if passing.meetings(delays) is some(run) { found.add(run) }
   }
+}
+
+fn passing_of(track: Track, ours: Size, other: Track, theirs: Size) -> Passing {
+  require ours <= track.samples.size, theirs <= other.samples.size
+
+  Passing { first: piece(track, ours), second: piece(other, theirs), reach: reach(track, other) }
 }
 
 fn Section.halves(self) -> (Section, Section) {
@@ -74,5 +124,29 @@ fn Section.halves(self) -> (Section, Section) {
 }
 
 fn samples_in(track: Track, section: Section) -> [Sample] {
+  require section.last <= track.samples.size
+
   track.samples[max(section.first - 1, 0)..min(section.last + 1, track.samples.size)]
+}
+
+// The claims above are written in terms of these definitions.
+
+spec fn legs_meet(track: Track, ours: Size, other: Track, theirs: Size, delay: Int) -> Bool {
+  opaque
+
+  ours <= track.samples.size
+    and theirs <= other.samples.size
+    and passing_of(track, ours, other, theirs).meets(delay)
+}
+
+spec fn sections_meet(
+  track: Track,
+  ours: Section,
+  other: Track,
+  theirs: Section,
+  delay: Int,
+) -> Bool {
+  any i in ours.first..=ours.last {
+    any j in theirs.first..=theirs.last { legs_meet(track, i, other, j, delay) }
+  }
 }

@@ -6,7 +6,7 @@ spec fn rests_at(track: Track, time: Instant, sample: Sample) -> Bool {
     or (time.is_from(last_tick(track)) and sample == track.samples[track.samples.size - 1])
 }
 
-proof fn sample_gives_place(track: Track, time: Instant, sample: Sample) {
+internal proof fn sample_gives_place(track: Track, time: Instant, sample: Sample) {
   require rests_at(track, time, sample)
   claim is_same_place(place_at(track, time), place_of(sample)) and not is_in_gap(track, time)
 }

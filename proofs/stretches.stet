@@ -25,7 +25,7 @@ pub spec fn is_same_place(p: Place, q: Place) -> Bool {
 }
 
 // A leg gives the track's position up to its very end, where the next leg starts from that sample.
-proof fn leg_gives_place(track: Track, leg: Size, start: Int, end: Int, time: Instant) {
+pub proof fn leg_gives_place(track: Track, leg: Size, start: Int, end: Int, time: Instant) {
   require stays_on_leg(track, leg, start, end), time.is_in(start, end)
   claim is_same_place(place_on(track.leg(leg), time), place_at(track, time))
 
@@ -46,7 +46,7 @@ pub spec fn is_exactly(place: Place, sample: Sample) -> Bool {
     and place.z == sample.z.units * place.parts
 }
 
-proof fn same_sample(p: Place, q: Place, sample: Sample) {
+pub proof fn same_sample(p: Place, q: Place, sample: Sample) {
   require is_exactly(p, sample), is_exactly(q, sample)
   claim is_same_place(p, q)
 }

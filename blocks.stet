@@ -2,7 +2,9 @@
 
 import ./collisions { too_close_delays }
 import ./gaps { unknown_delays }
-import ./runs { Delay, Run, Runs }
+import ./meaning { would_be_too_close, would_be_unknown }
+import ./proofs/waiting { late_delays_agree }
+import ./runs { Delay, Run, Runs, run_is_whole }
 import ./timeline { Tick }
 import ./tracks { Track }
 
@@ -29,22 +31,66 @@ pub data Block {
 pub data Window { first: Duration, last: Duration }
 
 internal fn find_blocks(track: Track, others: [Track], range: Run) -> List<Block> {
+  proved require fits_durations(range)
+  claim every block in result {
+    block.other < others.size
+      and block.is_right(track, others[block.other], range.first, range.last)
+  }
+
+  claim every index, other in others {
+    every reason: Reason {
+      lists_all(result, track, other, index, reason, range.first, range.last)
+    }
+  }
+
+  claim are_in_order(result)
+
   var blocks = List<Block>()
   for index, other in others {
-    for reason in Reason.all {
-      for run in blocked_delays(track, other, reason, range).list {
-        has_no_end = run.last == range.last and blocks_all_after(track, other, reason, run.last)
-        (first, last) = (run.first * 1us, run.last * 1us)
-        blocks.push(Block { first, last, other: index, reason, has_no_end })
+    invariant every block in blocks {
+      block.other < index and block.is_right(track, others[block.other], range.first, range.last)
+    }
+
+    invariant every done in 0..index {
+      every reason: Reason {
+        lists_all(blocks, track, others[done], done, reason, range.first, range.last)
       }
     }
+
+    invariant are_distinct(blocks)
+
+    blocks += blocks_by(track, other, index, :too_close, range)
+    blocks += blocks_by(track, other, index, :unknown, range)
   }
 
   blocks.sort_by(block => (block.first, block.other, Int(block.reason)))
   blocks
 }
 
+fn blocks_by(track: Track, other: Track, index: Size, reason: Reason, range: Run) -> List<Block> {
+  proved require fits_durations(range)
+  claim every block in result {
+    block.other == index
+      and block.reason == reason
+      and block.is_right(track, other, range.first, range.last)
+  }
+
+  claim lists_all(result, track, other, index, reason, range.first, range.last)
+  claim are_distinct(result)
+
+  runs = blocked_delays(track, other, reason, range)
+  prove every i, run in runs.list { runs.is_whole(run) } by { run_is_whole(runs, i) }
+  runs.list.map(run => {
+    has_no_end = run.last == range.last and blocks_all_after(track, other, reason, run.last)
+    Block { first: run.first * 1us, last: run.last * 1us, other: index, reason, has_no_end }
+  })
+}
+
 fn blocked_delays(track: Track, other: Track, reason: Reason, range: Run) -> Runs {
+  claim every delay: Int {
+    result.has(delay) == (range.has(delay) and rules_out(other, track, delay, reason))
+  }
+
   match reason {
     :too_close => too_close_delays(track, other, range)
     :unknown => unknown_delays(track, other, range)
@@ -53,13 +99,27 @@ fn blocked_delays(track: Track, other: Track, reason: Reason, range: Run) -> Run
 
 // Returns true if `other` rules out every delay after `latest`, however large.
 fn blocks_all_after(track: Track, other: Track, reason: Reason, latest: Tick) -> Bool {
+  claim result == rules_out_all_after(other, track, latest, reason)
+
   // From here on, the track starts after the other one's last sample, so all delays are alike.
   horizon = max(other.last_time().micros() - track.samples[0].time.micros(), latest) + 1
+  prove every later: Ticks {
+    if later.count >= horizon and rules_out(other, track, horizon, reason) {
+      rules_out(other, track, later.count, reason)
+    }
+  } by {
+    late_delays_agree(track, other, horizon, later.count)
+  }
+
   if not blocks_all(track, other, reason, Run { first: horizon, last: horizon }) { return false }
 
   // Looking twice as far each time finds a nearby opening without charting all that's beyond it.
   var checked: Delay = latest
   while checked < horizon {
+    invariant latest <= checked
+    invariant every delay in latest + 1..=checked { rules_out(other, track, delay, reason) }
+    decreases horizon - checked
+
     next = Run { first: checked + 1, last: min(checked + (checked - latest) + first_look, horizon) }
     if not blocks_all(track, other, reason, next) { return false }
     checked = next.last
@@ -69,15 +129,128 @@ fn blocks_all_after(track: Track, other: Track, reason: Reason, latest: Tick) ->
 }
 
 fn blocks_all(track: Track, other: Track, reason: Reason, delays: Run) -> Bool {
+  claim result
+    == every delay in delays.first..=delays.last { rules_out(other, track, delay, reason) }
+  claim if not result {
+    not rules_out_all_after(other, track, delays.first - 1, reason)
+  } by {
+    prove every delay in delays.first..=delays.last {
+      if rules_out_all_after(other, track, delays.first - 1, reason) {
+        rules_out(other, track, delay, reason)
+      }
+    } by {
+      later = Ticks { count: delay }
+      prove rules_out(other, track, later.count, reason)
+    }
+  }
+
   blocked_delays(track, other, reason, delays).trim(delays) is none
 }
 
 internal fn windows_between(blocks: [Block], range: Run) -> List<Window> {
+  proved require fits_durations(range), every block in blocks { block.first <= block.last }
+  claim every delay: Int {
+    (any window in result { window.has(delay) })
+      == (range.has(delay) and not any block in blocks { block.has(delay) })
+  }
+
+  claim every window in result { window.first <= window.last }
+  claim every i in 1..result.size { result[i - 1].last.micros() + 1 < result[i].first.micros() }
+
   var blocked = Runs()
-  for block in blocks {
+  for index, block in blocks {
+    invariant every delay: Int {
+      blocked.has(delay) == any done in blocks[..index] { done.has(delay) }
+    }
+
     blocked.add(Run { first: block.first.micros(), last: block.last.micros() })
   }
 
-  blocked.missing_from(range).list
-    .map(run => Window { first: run.first * 1us, last: run.last * 1us })
+  clear = blocked.missing_from(range)
+  prove every i, run in clear.list { clear.is_whole(run) } by { run_is_whole(clear, i) }
+  clear.list.map(run => Window { first: run.first * 1us, last: run.last * 1us })
+}
+
+// The claims above are written in terms of meaning.stet and these definitions.
+
+spec fn fits_durations(range: Run) -> Bool { -(1 << 60) <= range.first and range.last <= 1 << 60 }
+
+internal spec fn Window.has(self, delay: Int) -> Bool { @first.micros() <= delay <= @last.micros() }
+internal spec fn Block.has(self, delay: Int) -> Bool { @first.micros() <= delay <= @last.micros() }
+
+internal spec fn rules_out(other: Track, track: Track, delay: Int, reason: Reason) -> Bool {
+  match reason {
+    :too_close => would_be_too_close(track, delay, other)
+    :unknown => would_be_unknown(track, delay, other)
+  }
+}
+
+// Unlike an Int in a claim, this isn't limited to 64 bits.
+internal spec data Ticks { count: Int }
+
+internal spec fn rules_out_all_after(
+  other: Track,
+  track: Track,
+  latest: Int,
+  reason: Reason,
+) -> Bool {
+  every later: Ticks {
+    if later.count > latest { rules_out(other, track, later.count, reason) }
+  }
+}
+
+// The block is in the range, is all ruled out, can't be longer, and is marked exactly if it should
+// be.
+internal spec fn Block.is_right(
+  self,
+  track: Track,
+  other: Track,
+  earliest: Int,
+  latest: Int,
+) -> Bool {
+  (first, last) = (@first.micros(), @last.micros())
+  earliest <= first <= last <= latest
+    and (every delay in first..=last { rules_out(other, track, delay, @reason) })
+    and (first == earliest or not rules_out(other, track, first - 1, @reason))
+    and (last == latest or not rules_out(other, track, last + 1, @reason))
+    and @has_no_end == (last == latest and rules_out_all_after(other, track, latest, @reason))
+}
+
+// Each delay in the range that the track at `index` rules out for this reason has such a block.
+internal spec fn lists_all(
+  blocks: [Block],
+  track: Track,
+  other: Track,
+  index: Int,
+  reason: Reason,
+  earliest: Int,
+  latest: Int,
+) -> Bool {
+  every delay in earliest..=latest {
+    if rules_out(other, track, delay, reason) {
+      any block in blocks {
+        block.other == index and block.reason == reason and block.has(delay)
+      }
+    }
+  }
+}
+
+spec fn Block.is_before(self, next: Block) -> Bool {
+  if @first != next.first { return @first < next.first }
+  if @other != next.other { return @other < next.other }
+  @reason == :too_close and next.reason == :unknown
+}
+
+internal spec fn are_in_order(blocks: [Block]) -> Bool {
+  every later in 0..blocks.size {
+    every earlier in 0..later { blocks[earlier].is_before(blocks[later]) }
+  }
+}
+
+spec fn are_distinct(blocks: [Block]) -> Bool {
+  every later in 0..blocks.size {
+    every earlier in 0..later {
+      blocks[earlier].is_before(blocks[later]) or blocks[later].is_before(blocks[earlier])
+    }
+  }
 }

@@ -200,3 +200,7 @@ pub spec fn would_be_too_close(a: Track, delay: Int, b: Track) -> Bool {
 pub spec fn would_be_unknown(a: Track, delay: Int, b: Track) -> Bool {
   any time: Instant { would_be_unknown_at(a, delay, b, time) }
 }
+
+pub spec fn would_be_clear(a: Track, delay: Int, b: Track) -> Bool {
+  not would_be_too_close(a, delay, b) and not would_be_unknown(a, delay, b)
+}

@@ -4,7 +4,7 @@ pub module
 
 part proofs/nearmiss
 
-import ./blocks { find_blocks, windows_between }
+import ./blocks { are_in_order, find_blocks, lists_all, windows_between }
 import ./findings {
   Findings, Spell, is_below, is_close_during, is_least, is_reached, is_reached_at, meets_in,
   spell_has_its_least,
@@ -12,6 +12,7 @@ import ./findings {
 import ./meaning {
   Instant, earliest_tick, instant, is_always_close_from, is_always_close_until, is_closest,
   is_known, is_too_close, is_unknown, is_within, latest_tick, square, squared_distance, stays_clear,
+  would_be_clear,
 }
 import ./overlap { delayed_beside }
 import ./parking { end_parked_too_close, start_parked_too_close }
@@ -267,6 +268,44 @@ pub BackwardRange is Shown {
 // the range is backward, or either end would move a sample outside the range of a Duration.
 pub fn chart_delays(track: Track, others: [Track], earliest: Duration, latest: Duration) -> Chart
     fails BackwardRange | TrackError {
+  spec from = earliest.micros()
+  spec to = latest.micros()
+  claim succeeds == (earliest <= latest and track.allows(earliest) and track.allows(latest))
+
+  // The windows hold just the clear delays in the range, in order, and are as long as they can be.
+  claim if succeeds {
+    every delay: Int {
+      (any window in result.windows { window.has(delay) })
+        == (from <= delay <= to and every other in others { would_be_clear(track, delay, other) })
+    }
+  }
+
+  claim if succeeds {
+    (every window in result.windows { window.first <= window.last })
+      and every i in 1..result.windows.size {
+        result.windows[i - 1].last.micros() + 1 < result.windows[i].first.micros()
+      }
+  }
+
+  // No block is invented, split, wrongly marked, missed, repeated or out of order.
+  claim if succeeds {
+    every block in result.blocks {
+      block.other < others.size and block.is_right(track, others[block.other], from, to)
+    }
+  }
+
+  claim if succeeds {
+    every index, other in others {
+      every reason: Reason {
+        lists_all(result.blocks, track, other, index, reason, from, to)
+      }
+    }
+  }
+
+  claim if succeeds { are_in_order(result.blocks) }
+  claim never panics except ["deep recursion"]
+  claim terminates
+
   if earliest > latest { fail BackwardRange { earliest, latest } }
   track.check_delay(earliest)
   track.check_delay(latest)

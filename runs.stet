@@ -93,3 +93,17 @@ internal spec fn Run.has(self, delay: Int) -> Bool { @first <= delay <= @last }
 internal spec fn Runs.has(self, delay: Int) -> Bool {
   any run in @list { run.has(delay) }
 }
+
+// The set has the whole run, and neither of the delays beside it.
+internal spec fn Runs.is_whole(self, run: Run) -> Bool {
+  @has(run.first)
+    and @has(run.last)
+    and not @has(run.first - 1)
+    and not @has(run.last + 1)
+    and every delay in run.first..=run.last { @has(delay) }
+}
+
+internal proof fn run_is_whole(runs: Runs, index: Int) {
+  require 0 <= index < runs.list.size
+  claim runs.is_whole(runs.list[index])
+}

@@ -90,7 +90,7 @@ demo/main.stet -o tmp/demo`, and run tmp/demo.
 - **Lengths from outside.** Passing a negative radius, or a length beyond 10¹², panics at your call.
   `Radius.of(length)` and `Coordinate.of(length)` return none instead. To make a radius from a
   float, write `Radius.of(try Length.from_float(r, :ceiling))`.
-- **Speed.** The work is linear in the samples that overlap, and a search repeats it for each
+- **Speed.** Comparing is linear in the samples that overlap, and a search repeats it for each
   candidate and each other track, even if the conflict comes early. A parked thing overlaps all of
   the other's samples on that side. Comparing two tracks of a million samples takes a second or two.
 
@@ -140,15 +140,17 @@ The range, each window and each block include both their ends, and may be a sing
   since another block may begin before it ends.
 - **It fails** with `BackwardRange` if `earliest` is after `latest`, and with the `TrackError` that
   `delayed` gives if either would move a sample out of range. It fails for nothing else.
-- **Speed** doesn't depend on the microseconds in the range, so a year is fine. For each other
-  track, the work is about n log n in the two tracks' samples, plus a few microseconds for each pair
-  of legs (the moves between samples) that pass near each other and overlap in time at some delay in
-  the range. A pair is skipped if its delays are already ruled out. At worst that's the product of
-  the two tracks' samples, and it's slower still if one track gives hundreds of thousands of blocks.
-  Deciding a mark may take a chart of later delays, up to twice as far past `latest` as the block
-  really goes, or as the other track's last sample. A trip of 1,000 samples against 40 like it, over
-  15 minutes of delays, takes about 0.2 s on a grid of aisles. It takes 2 to 4 s if all 40 graze it
-  from end to end, or lap the same small circle.
+- **Speed** doesn't depend on the microseconds in the range, so a year is fine. A trip of 1,000
+  samples against 40 like it, over 15 minutes of delays, takes about 0.2 s on a grid of aisles. It
+  takes 2 to 4 s if all 40 graze it from end to end, or lap the same small circle.
+  - Each other track costs about n log n, for the n samples of the two tracks.
+  - Each pair of legs (the moves between samples) costs up to some tens of microseconds more, if
+    they pass near each other and overlap in time at a delay in the range that isn't ruled out yet.
+    At worst that's every pair, so the product of the two tracks' samples. Long routes that cross
+    again and again come nearest to that, and a narrower range then helps.
+  - A track that gives hundreds of thousands of blocks also costs their number squared.
+  - A block that reaches `latest` may be followed beyond it, to decide its mark. That can cost as
+    much as charting twice the way to its real end, or until the other track has finished.
 
 ## What's proved
 These hold for tracks of any size, and at every fraction of a microsecond. They're about the samples
@@ -183,17 +185,31 @@ had always been, there's one marked `has_no_start`.
   If none is suggested, none is clear. The search only fails if a candidate would move a sample out
   of range, and no earlier one is clear.
 
+**A chart:**
+- A delay is in a window exactly when it's in the range, and the delayed track is clear of all the
+  others. Windows are in order, and no two are adjacent. The first starts where `first_clear_delay`
+  stops, given every microsecond in the range.
+- A delay in the range is in a block for a track and a reason exactly when comparing the delayed
+  track with that one would report an encounter, or an unknown span. Blocks stay inside the range,
+  are as long as they can be, and are listed once each, in the order given above.
+- A block is marked `has_no_end` exactly when it reaches `latest`, and its track rules out every
+  later delay for the same reason, even one that's too large for a Duration.
+- The call fails exactly when the range is backward, or either end would move a sample out of range.
+
 **Each call in the table ends, and doesn't panic, if its radii and coordinates are in range.** That
-leaves out running out of memory, or of stack inside Stet's `big` library. All the proofs rely on
-the claims of `big` and of std.
+leaves out running out of memory, or of stack inside Stet's `big` library or a chart's search, which
+goes one call deeper each time that it halves a track. All the proofs rely on the claims of `big`
+and of std.
 
 ## What's only tested
-Examples check how `Sample.from_floats` rounds and what it refuses, which `TrackError` a call fails
-with, and the errors' messages. Speed isn't proved. A script checks the answers for tracks of a
-million samples, and prints how long they take. Another fails if a call is slowed by samples that
-overlap nothing.
+Examples check how `Sample.from_floats` rounds and what it refuses, which error a call fails with,
+and the errors' messages. Speed isn't proved. A script checks the answers for tracks of a million
+samples, and prints how long they take. Another fails if `compare`, `is_clear` or
+`first_clear_delay` is slowed by samples that overlap nothing. A third times charts of 40 robots on
+seven kinds of floor.
 
-The proofs can't show that meaning.stet says the right thing, so whole reports and delays are also
-compared with two slow models, on random tracks with gaps. One visits every microsecond of a tiny
-world. The other uses exact geometry, on seconds and metres, on animation frames and sea voyages,
-and at the limits of every range.
+The proofs can't show that meaning.stet says the right thing, so whole reports, delays and charts are
+also compared with two slow models, on random tracks with gaps. One visits every microsecond of a
+tiny world. The other uses exact geometry, on seconds and metres, on animation frames and sea
+voyages, and at the limits of every range. That one checks a chart at the edges and the middle of
+each block, and at a few random delays.

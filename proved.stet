@@ -1,14 +1,17 @@
 // Laws about the package that no single call can claim. Its users don't import this file.
 
+import ./blocks { rules_out }
 import ./meaning {
   Instant, Place, earliest_tick, first_tick, instant, is_always_close_from, is_always_close_until,
   is_in_contact, is_in_gap, is_known, is_present, is_shared, is_too_close, is_unknown, is_within,
   last_tick, latest_tick, place_at, reached, square, squared_between, squared_distance, stays_clear,
+  would_be_clear,
 }
-import ./nearmiss { Report, Track, compare, is_clear }
+import ./nearmiss { Encounter, Report, Track, chart_delays, compare, first_clear_delay, is_clear }
 import ./parking { end_parked_too_close, start_parked_too_close }
 import ./proofs/reports { being_right_is_mutual, is_right, same_report }
 import ./proofs/stretches { is_exactly, is_same_place, same_distance }
+import ./proofs/waiting { delay_means_delayed }
 import ./separation { is_transitive }
 
 // Being clear in the shared time is enough, even for things that are parked for ever: whenever both
@@ -128,5 +131,115 @@ pub proof fn comparing_is_mutual(first: Track, second: Track) {
   if compare(first, second) returns answer and compare(second, first) returns swapped {
     being_right_is_mutual(second, first, swapped)
     same_report(first, second, answer, swapped)
+  }
+}
+
+// A chart's reasons are just what the other calls would say about the delayed track.
+pub proof fn reasons_agree_with_reports(track: Track, delay: Duration, other: Track) {
+  claim if track.delayed(delay) returns moved and compare(moved, other) returns report {
+    rules_out(other, track, delay.micros(), :too_close) == not report.encounters.is_empty()
+      and rules_out(other, track, delay.micros(), :unknown) == not report.unknown.is_empty()
+  }
+
+  claim if track.delayed(delay) returns moved {
+    would_be_clear(track, delay.micros(), other) == stays_clear(moved, other)
+  }
+
+  if track.delayed(delay) returns moved {
+    delay_means_delayed(track, delay, moved, other)
+    reports_show_reasons(moved, other)
+  }
+}
+
+proof fn reports_show_reasons(first: Track, second: Track) {
+  claim if compare(first, second) returns report {
+    report.encounters.is_empty() == every time: Instant { not is_too_close(first, second, time) }
+  }
+
+  claim if compare(first, second) returns report {
+    report.unknown.is_empty() == every time: Instant { not is_unknown(first, second, time) }
+  }
+
+  if compare(first, second) returns report {
+    if report.encounters.first() is some(listed) { encounter_is_too_close(first, second, listed) }
+    if report.unknown.first() is some(span) { prove span.is_gap(first, second) }
+  }
+}
+
+proof fn encounter_is_too_close(first: Track, second: Track, listed: Encounter) {
+  require listed.happens(first, second)
+  claim any time: Instant { is_too_close(first, second, time) }
+
+  prove every time: Instant {
+    if listed.closest.is_at(first, second, time) { is_too_close(first, second, time) }
+  } by {
+    reach = first.radius.units + second.radius.units
+    is_transitive(
+      squared_distance(first, second, time),
+      square(listed.closest.distance.units),
+      square(reach),
+    )
+  }
+}
+
+// A planner who picks a delay from a window never touches any of the others, and is never beside a
+// gap.
+pub proof fn windows_are_safe(
+  track: Track,
+  others: [Track],
+  earliest: Duration,
+  latest: Duration,
+  delay: Duration,
+) {
+  claim if chart_delays(track, others, earliest, latest) returns chart
+      and any window in chart.windows { window.has(delay.micros()) } {
+    track.delayed(delay) returns moved and every other in others { stays_clear(moved, other) }
+  }
+
+  delay_is_clear(track, others, delay)
+}
+
+// Given every microsecond in the range as a candidate, the search stops at the first window.
+pub proof fn search_stops_at_first_window(
+  track: Track,
+  others: [Track],
+  earliest: Duration,
+  latest: Duration,
+  candidates: [Duration],
+) {
+  require every delay: Duration { candidates.has(delay) == (earliest <= delay <= latest) }
+  claim if chart_delays(track, others, earliest, latest) returns chart {
+    first_clear_delay(track, others, candidates) returns found
+      and found == chart.windows.first()?.first
+  }
+
+  if chart_delays(track, others, earliest, latest) returns chart
+      and first_clear_delay(track, others, candidates) returns found {
+    if found is some(delay) {
+      delay_is_clear(track, others, delay)
+      prove any window in chart.windows { window.has(delay.micros()) }
+    }
+
+    if chart.windows.first() is some(window) {
+      prove window.has(window.first.micros()) and candidates.has(window.first)
+      delay_is_clear(track, others, window.first)
+      prove every later in chart.windows { window.first <= later.first }
+    }
+  }
+}
+
+proof fn delay_is_clear(track: Track, others: [Track], delay: Duration) {
+  claim if track.delayed(delay) returns moved {
+    every other in others {
+      would_be_clear(track, delay.micros(), other) == stays_clear(moved, other)
+    }
+  }
+
+  if track.delayed(delay) returns moved {
+    prove every other in others {
+      would_be_clear(track, delay.micros(), other) == stays_clear(moved, other)
+    } by {
+      delay_means_delayed(track, delay, moved, other)
+    }
   }
 }

@@ -1,8 +1,9 @@
-// Lemmas about things that are parked: one moment of their wait is like any other.
+// Lemmas about delayed tracks. Most rest on one moment of a parked thing's wait being like another.
 
 import ../meaning {
-  Instant, first_tick, instant, is_in_gap, is_present, last_tick, place_at, square, squared_between,
-  would_be_too_close, would_be_too_close_at, would_be_unknown, would_be_unknown_at,
+  Instant, first_tick, instant, is_in_gap, is_present, is_shared, is_too_close, is_unknown,
+  last_tick, place_at, reached, square, squared_between, would_be_too_close, would_be_too_close_at,
+  would_be_unknown, would_be_unknown_at,
 }
 import ../parking { sample_gives_place }
 import ../separation { is_transitive }
@@ -105,5 +106,45 @@ pub proof fn late_delays_agree(a: Track, b: Track, delay: Int, other: Int) {
         like_moments_agree(a, b, delay, time, other, instant(last_tick(b)))
       }
     }
+  }
+}
+
+// A delayed track is where the original was that much earlier.
+proof fn delay_moves_times(track: Track, delay: Duration, moved: Track, time: Instant) {
+  require moved.is_part_of(track, delay, 0, track.samples.size)
+
+  spec earlier = time.minus(delay.micros())
+  claim is_present(moved, time) == is_present(track, earlier)
+  claim is_in_gap(moved, time) == is_in_gap(track, earlier)
+  claim place_at(moved, time) == place_at(track, earlier)
+
+  prove reached(moved, time.tick) == reached(track, earlier.tick)
+}
+
+// What would happen at a delay is what does happen to the delayed track, in the time they share.
+pub proof fn delay_means_delayed(track: Track, delay: Duration, moved: Track, other: Track) {
+  require moved.is_part_of(track, delay, 0, track.samples.size)
+
+  spec ticks = delay.micros()
+  claim would_be_too_close(track, ticks, other)
+    == any time: Instant { is_too_close(moved, other, time) }
+  claim would_be_unknown(track, ticks, other)
+    == any time: Instant { is_unknown(moved, other, time) }
+
+  prove every time: Instant {
+    is_unknown(moved, other, time) == would_be_unknown_at(track, delay.micros(), other, time)
+      and is_too_close(moved, other, time)
+        == (is_shared(moved, other, time)
+          and would_be_too_close_at(track, delay.micros(), other, time))
+  } by {
+    delay_moves_times(track, delay, moved, time)
+  }
+
+  prove every time: Instant {
+    if would_be_too_close_at(track, delay.micros(), other, time) {
+      is_too_close(moved, other, among_samples(track, delay.micros(), other, time))
+    }
+  } by {
+    delay_moves_times(track, delay, moved, among_samples(track, delay.micros(), other, time))
   }
 }

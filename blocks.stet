@@ -116,7 +116,6 @@ fn blocks_all_after(track: Track, other: Track, reason: Reason, latest: Tick) ->
   // Looking twice as far each time finds a nearby opening without charting all that's beyond it.
   var checked: Delay = latest
   while checked < horizon {
-    invariant latest <= checked
     invariant every delay in latest + 1..=checked { rules_out(other, track, delay, reason) }
     decreases horizon - checked
 
@@ -133,15 +132,6 @@ fn blocks_all(track: Track, other: Track, reason: Reason, delays: Run) -> Bool {
     == every delay in delays.first..=delays.last { rules_out(other, track, delay, reason) }
   claim if not result {
     not rules_out_all_after(other, track, delays.first - 1, reason)
-  } by {
-    prove every delay in delays.first..=delays.last {
-      if rules_out_all_after(other, track, delays.first - 1, reason) {
-        rules_out(other, track, delay, reason)
-      }
-    } by {
-      later = Ticks { count: delay }
-      prove rules_out(other, track, later.count, reason)
-    }
   }
 
   blocked_delays(track, other, reason, delays).trim(delays) is none

@@ -6,16 +6,16 @@
 part proofs/collisions
 
 import ./apart { are_far_apart, is_among, is_on_leg, stay_apart }
+import ./findings { reach }
 import ./meaning {
   Instant, is_in_gap, is_present, place_at, reached, square, squared_between, tick_of,
   would_be_too_close, would_be_too_close_at,
 }
+import ./passing { Passing, piece }
 import ./proofs/stretches { is_same_place, leg_gives_place, same_distance }
 import ./proofs/waiting { among_samples }
-import ./separation { is_transitive, place_on }
-import ./findings { reach }
-import ./passing { Passing, piece }
 import ./runs { Delay, Run, Runs }
+import ./separation { is_transitive, place_on }
 import ./tracks { Leg, Sample, Track }
 
 // Some of a track's legs, by number. Both ends are included.

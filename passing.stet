@@ -123,7 +123,6 @@ fn Passing.least(self, delay: Delay) -> Squared {
 
     time = apart.least_at(start, end)
     is_transitive(@squared(delay, time), apart.value(time), least.value())
-    prove @shares(delay, time) and least.value().equals(@squared(delay, time))
   }
 
   least

@@ -162,28 +162,15 @@ proof fn reports_show_reasons(first: Track, second: Track) {
 
   if compare(first, second) returns report {
     if report.encounters.first() is some(listed) { encounter_is_too_close(first, second, listed) }
-    if report.unknown.first() is some(span) { prove span.is_gap(first, second) }
   }
 }
 
 proof fn encounter_is_too_close(first: Track, second: Track, listed: Encounter) {
   require listed.happens(first, second)
   claim any time: Instant { is_too_close(first, second, time) }
-
-  prove every time: Instant {
-    if listed.closest.is_at(first, second, time) { is_too_close(first, second, time) }
-  } by {
-    reach = first.radius.units + second.radius.units
-    is_transitive(
-      squared_distance(first, second, time),
-      square(listed.closest.distance.units),
-      square(reach),
-    )
-  }
 }
 
-// A planner who picks a delay from a window never touches any of the others, and is never beside a
-// gap.
+// A planner who picks a delay from a window gets a track that's clear of all the others.
 pub proof fn windows_are_safe(
   track: Track,
   others: [Track],

@@ -192,11 +192,9 @@ internal fn Squared.steps_to(self, reach: Int, before: Squared, steps: Int) -> I
   prove every more in 0..=Int.max_value() {
     if line_reaches(before.value(), @value(), steps, more, reach) { needed.value() <= more }
   } by {
-    line_falls(before.value(), @value(), steps, more, reach)
     prove left.value() * steps <= more * fall.value()
   }
 
-  prove needed.value() > 0
   needed.to_int()
 }
 

@@ -16,7 +16,6 @@ proof fn height_is_between(direction: Direction, leg: Leg, time: Instant, limit:
   claim if from <= limit and to <= limit { direction.scaled_height(place) <= limit * place.parts }
 
   done = (time.tick - leg.from.time.micros()) * time.parts + time.part
-  prove direction.scaled_height(place) == from * (place.parts - done) + to * done
   if leg.from != leg.to { mean_is_between(from, to, done, place.parts, limit) }
 }
 
@@ -84,34 +83,8 @@ proof fn places_are_apart(
 
   prove direction.scaled_height(offset)
     == direction.scaled_height(p) * q.parts - direction.scaled_height(q) * p.parts
-  difference_is_large(
-    direction.scaled_height(p),
-    p.parts,
-    lowest,
-    direction.scaled_height(q),
-    q.parts,
-    highest,
-    reach * unit,
-  )
   height_is_at_most_length(direction, offset)
   squaring_keeps_order(reach * unit * offset.parts, direction.scaled_height(offset))
-}
-
-proof fn difference_is_large(
-  p: Int,
-  p_parts: Int,
-  lowest: Int,
-  q: Int,
-  q_parts: Int,
-  highest: Int,
-  limit: Int,
-) {
-  require p_parts > 0,
-    q_parts > 0,
-    lowest * p_parts <= p,
-    q <= highest * q_parts,
-    lowest - highest > limit
-  claim p * q_parts - q * p_parts > limit * (p_parts * q_parts)
 }
 
 proof fn squaring_keeps_order(low: Int, high: Int) {
@@ -132,5 +105,4 @@ proof fn height_is_at_most_length(direction: Direction, place: Place) {
   scaled_square(y * place.z - z * place.y, 1)
   scaled_square(z * place.x - x * place.z, 1)
   prove height * height <= (x * x + y * y + z * z) * squared
-  prove squared >= 0
 }

@@ -73,7 +73,6 @@ proof fn too_close_is_meeting(track: Track, other: Track, delay: Delay) {
   } by {
     near = among_samples(track, delay, other, time)
     (ours, theirs) = (reached(track, near.tick - delay), reached(other, near.tick))
-    prove passing_of(track, ours, other, theirs).shares(delay, near)
     pieces_give_distance(track, ours, other, theirs, delay, near)
     prove legs_meet(track, ours, other, theirs, delay)
   }
@@ -104,9 +103,6 @@ proof fn meeting_is_possible(
         passing.overlaps(delay)
           and not stay_apart(passing.first.leg, passing.second.leg, passing.reach)
       }
-    } by {
-      piece_is_known(track, i, time.minus(delay))
-      piece_is_known(other, j, time)
     }
   }
 }
@@ -136,8 +132,4 @@ proof fn leg_is_in_section(track: Track, section: Section, number: Size) {
   claim piece(track, section.first).start <= piece(track, number).start
   claim piece(track, number).end <= piece(track, section.last).end
   claim is_among(piece(track, number).leg, samples_in(track, section))
-
-  (samples, start) = (samples_in(track, section), max(section.first - 1, 0))
-  prove samples[max(number - 1, 0) - start] == track.leg(number).from
-  prove samples[min(number, track.samples.size - 1) - start] == track.leg(number).to
 }

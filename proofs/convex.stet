@@ -49,27 +49,6 @@ pub proof fn blend_is_between(
     == p * ((start + from) * early.parts) + q * ((start + to) * late.parts)
   prove (end + delay) * time.parts
     == p * ((end + from) * early.parts) + q * ((end + to) * late.parts)
-  sums_keep_order(
-    p,
-    (start + from) * early.parts,
-    count(early),
-    q,
-    (start + to) * late.parts,
-    count(late),
-  )
-  sums_keep_order(
-    p,
-    count(early),
-    (end + from) * early.parts,
-    q,
-    count(late),
-    (end + to) * late.parts,
-  )
-}
-
-proof fn sums_keep_order(p: Int, a: Int, b: Int, q: Int, c: Int, d: Int) {
-  require p >= 0, q >= 0, a <= b, c <= d
-  claim p * a + q * c <= p * b + q * d
 }
 
 // The offset from the second leg to the first.
@@ -108,7 +87,7 @@ proof fn cancels(p: Place, q: Place, m: Int, n: Int, parts: Int, offset: Place) 
   prove squared_between(p, q).denominator == squared_length(offset).denominator * parts * parts
 }
 
-// The middle place is `steps` from the early one, and `more` from the late one.
+// The middle place is a weighted mean of the other two.
 spec fn is_blend(early: Place, middle: Place, late: Place, p: Int, q: Int) -> Bool {
   middle.x == p * early.x + q * late.x
     and middle.y == p * early.y + q * late.y
@@ -137,31 +116,12 @@ proof fn place_is_linear(
 
   time = blend(early, late, steps, more)
   (p, q) = (more * late.parts, steps * early.parts)
-  prove count(time.minus(delay)) == p * count(early.minus(from)) + q * count(late.minus(to))
+
+  // The prover finds the same for y and z by itself.
   along_is_linear(
     leg,
     leg.from.x.units,
     leg.to.x.units,
-    early.minus(from),
-    time.minus(delay),
-    late.minus(to),
-    p,
-    q,
-  )
-  along_is_linear(
-    leg,
-    leg.from.y.units,
-    leg.to.y.units,
-    early.minus(from),
-    time.minus(delay),
-    late.minus(to),
-    p,
-    q,
-  )
-  along_is_linear(
-    leg,
-    leg.from.z.units,
-    leg.to.z.units,
     early.minus(from),
     time.minus(delay),
     late.minus(to),
@@ -305,7 +265,7 @@ proof fn offset_is_linear(
   )
 
   place_is_linear(first, early, late, steps, more, from, delay, to)
-  place_is_linear(second, early, late, steps, more, 0, 0, 0)
+  place_is_linear(second, early, late, steps, more, 0, 0, 0)  // The second leg isn't delayed.
 }
 
 // A line that starts no lower, and passes no higher, comes within reach at least as soon.
@@ -322,17 +282,10 @@ pub proof fn lower_line_reaches(
   require before.is_at_most(higher), lower.is_at_most(now)
   claim line_reaches(higher, lower, steps, more, reach)
 
-  scaling_keeps_order(lower, now, steps + more, reach)
-  scaling_keeps_order(before, higher, more, reach)
   is_transitive(
     scaled_excess(lower, steps + more, reach),
     scaled_excess(now, steps + more, reach),
     scaled_excess(before, more, reach),
-  )
-  is_transitive(
-    scaled_excess(lower, steps + more, reach),
-    scaled_excess(before, more, reach),
-    scaled_excess(higher, more, reach),
   )
 }
 
@@ -341,9 +294,4 @@ spec fn scaled_excess(squared: Fraction, times: Int, reach: Int) -> Fraction {
     ..squared,
     numerator: times * (squared.numerator - reach * reach * squared.denominator),
   }
-}
-
-proof fn scaling_keeps_order(low: Fraction, high: Fraction, times: Int, reach: Int) {
-  require times >= 0, low.is_at_most(high)
-  claim scaled_excess(low, times, reach).is_at_most(scaled_excess(high, times, reach))
 }

@@ -30,6 +30,7 @@ proof fn gaps_decide(track: Track, delay: Delay, other: Track) {
   claim would_be_unknown(track, delay, other)
     == (overlaps_a_gap(other, track, -delay) or overlaps_a_gap(track, other, delay))
 
+  // An unknown time is in the leg that one of the two has reached.
   prove every time: Instant {
     if would_be_unknown_at(track, delay, other, time) {
       overlaps_gap(other, reached(other, time.tick), track, -delay)

@@ -9,16 +9,6 @@ proof fn least_decides(passing: Passing, delay: Int, least: Fraction) {
   } by {
     is_transitive(least, passing.squared(delay, time), square(passing.reach))
   }
-
-  prove every time: Instant {
-    if passing.shares(delay, time)
-        and least.equals(passing.squared(delay, time))
-        and least.is_at_most(square(passing.reach)) {
-      passing.meets_at(delay, time)
-    }
-  } by {
-    is_transitive(passing.squared(delay, time), least, square(passing.reach))
-  }
 }
 
 // Partway from one delay to another at which they meet, the matching blend of the two times is
@@ -39,7 +29,6 @@ proof fn partway(passing: Passing, from: Int, early: Instant, delay: Int, to: In
     passing.reach,
   )
 
-  prove (steps + more) * delay == more * from + steps * to
   blend_is_between(
     early, late, steps, more, from, delay, to, passing.first.start, passing.first.end,
   )
@@ -68,7 +57,6 @@ proof fn meets_between(passing: Passing, from: Int, delay: Int, to: Int) {
         to - delay,
         passing.reach,
       )
-      prove passing.meets_at(delay, time)
     }
   }
 }

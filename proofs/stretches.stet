@@ -46,7 +46,7 @@ pub spec fn is_exactly(place: Place, sample: Sample) -> Bool {
     and place.z == sample.z.units * place.parts
 }
 
-pub proof fn same_sample(p: Place, q: Place, sample: Sample) {
+proof fn same_sample(p: Place, q: Place, sample: Sample) {
   require is_exactly(p, sample), is_exactly(q, sample)
   claim is_same_place(p, q)
 }

@@ -8,7 +8,7 @@ import ../meaning {
 import ../parking { sample_gives_place }
 import ../separation { is_transitive }
 import ../tracks { Track }
-import ./stretches { is_same_place, same_distance, same_sample }
+import ./stretches { is_same_place, same_distance }
 
 // The two times are the same, or both are in the wait at one end.
 spec fn is_like(track: Track, time: Instant, other: Instant) -> Bool {
@@ -36,7 +36,6 @@ proof fn like_times_agree(track: Track, time: Instant, other: Instant) {
 
     sample_gives_place(track, time, sample)
     sample_gives_place(track, other, sample)
-    same_sample(place_at(track, time), place_at(track, other), sample)
   }
 }
 
@@ -99,8 +98,10 @@ pub proof fn late_delays_agree(a: Track, b: Track, delay: Int, other: Int) {
   } by {
     if is_present(a, time.minus(delay)) and is_present(b, time) {
       if time.is_by(last_tick(b)) {
+        // `a` is still waiting, at either delay.
         like_moments_agree(a, b, delay, time, other, time)
       } else if time.minus(delay).is_from(first_tick(a)) {
+        // `b` has finished, so it's in the same place whenever `a` gets this far.
         like_moments_agree(a, b, delay, time, other, time.minus(delay - other))
       } else {
         like_moments_agree(a, b, delay, time, other, instant(last_tick(b)))
@@ -144,7 +145,5 @@ pub proof fn delay_means_delayed(track: Track, delay: Duration, moved: Track, ot
     if would_be_too_close_at(track, delay.micros(), other, time) {
       is_too_close(moved, other, among_samples(track, delay.micros(), other, time))
     }
-  } by {
-    delay_moves_times(track, delay, moved, among_samples(track, delay.micros(), other, time))
   }
 }

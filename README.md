@@ -208,8 +208,8 @@ samples, and prints how long they take. Another fails if `compare`, `is_clear` o
 `first_clear_delay` is slowed by samples that overlap nothing. A third times charts of 40 robots on
 seven kinds of floor.
 
-The proofs can't show that meaning.stet says the right thing, so whole reports, delays and charts are
-also compared with two slow models, on random tracks with gaps. One visits every microsecond of a
-tiny world. The other uses exact geometry, on seconds and metres, on animation frames and sea
+The proofs can't show that meaning.stet says the right thing, so whole reports, delays and charts
+are also compared with two slow models, on random tracks with gaps. One visits every microsecond of
+a tiny world. The other uses exact geometry, on seconds and metres, on animation frames and sea
 voyages, and at the limits of every range. That one checks a chart at the edges and the middle of
 each block, and at a few random delays.

@@ -1,5 +1,12 @@
 # Notes
 
+## Open questions
+- **What should a cut inside a gap do?** The ticket gives any cut between two samples a new sample
+  on the line between them. Inside a gap that's a guess, and what's left of the gap could be short
+  enough to count as clear, against rule 5. So that cut fails, and names the gap, and the caller can
+  move the cut to either end of it. Should the call widen the span to the whole gap by itself? The
+  part would then hold time that wasn't asked for.
+
 ## Rules that must always hold
 1. If two things come too close, even for an instant between samples, I'm told.
 2. If they never come too close, there's no false alarm.
@@ -16,6 +23,9 @@
 10. Every other delay in the range is in a block for each track and reason that rules it out, and in
     no other.
 11. I'm told that waiting won't help only when the track named rules out every later delay.
+12. When a track is cut down to a span, every sample in the span is in the part, unchanged.
+13. During the span, the part is where the track is, to within half a millionth on each axis.
+14. A span that holds all the samples gives back the same track.
 
 ## Other rules
 - A thing is absent before its first sample and after its last, unless it's marked as parked at that
@@ -33,3 +43,5 @@
 - The marks follow the exact positions. An encounter isn't marked if it only reaches the outermost
   sample by rounding, or if it stops at a gap or because either thing is absent.
 - If a chart's range is both backward and out of range, the failure says that it's backward.
+- If a span is backward, the failure says so, whatever else is wrong with it. If both of its ends
+  are inside gaps, the failure names the earlier gap.

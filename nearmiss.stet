@@ -29,6 +29,7 @@ pub type Sample = tracks.Sample
 pub type Presence = tracks.Presence
 pub type Track = tracks.Track
 pub type TrackError = tracks.TrackError
+pub type CutError = tracks.CutError
 pub type Span = timeline.Span
 pub type Window = blocks.Window
 pub type Block = blocks.Block

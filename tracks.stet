@@ -1,5 +1,7 @@
 // A track is a list of timed positions, joined by straight, steady motion.
 
+part cuts
+
 // A distance in the caller's own unit, such as metres or pixels, exact to a millionth.
 pub type Length = Decimal(6)
 

@@ -1,10 +1,10 @@
-// A model of `compare` for tracks of any size, which shares no code with the package.
+// Models of `compare` and `between` for tracks of any size, which share no code with the package.
 //
 // Between two sample times, the offset between the things traces a line segment. The model cuts
 // that segment with a sphere by a closed formula, where the package searches along a parabola.
 
 import big { Integer }
-import nearmiss { Approach, Encounter, Length, Report, Sample, Span, Track }
+import nearmiss { Approach, Coordinate, CutError, Encounter, Length, Report, Sample, Span, Track }
 
 data Vector { x: Integer, y: Integer, z: Integer }
 
@@ -228,4 +228,40 @@ fn add_span(edit spans: List<Span>, span: Span, may_join: Bool) {
   } else {
     spans.push(span)
   }
+}
+
+// Follows the ticket's rules for a cut one by one, and looks at every sample.
+pub fn geometric_part(track: Track, start: Duration, end: Duration) -> Track {
+  if start > end { fail CutError.backward }
+
+  cuts_start = track.samples.any(sample => sample.time < start)
+  cuts_end = track.samples.any(sample => sample.time > end)
+  var samples = track.samples.filter(sample => start <= sample.time <= end)
+  if cuts_start { add_cut(edit samples, track, start) }
+  if cuts_end { add_cut(edit samples, track, end) }
+
+  Track.new(
+    samples.sorted_by(sample => sample.time),
+    track.radius,
+    track.max_gap,
+    before: if cuts_start { :absent } else { track.before },
+    after: if cuts_end { :absent } else { track.after },
+  )
+}
+
+fn add_cut(edit samples: List<Sample>, track: Track, time: Duration) {
+  if samples.any(sample => sample.time == time) { return }
+
+  instant = Span { start: time, end: time }
+  (from, to) = samples_around(track, instant) else fail CutError.absent
+  if is_gap(track, from, to) { fail CutError.in_gap(from.time, to.time) }
+
+  Segment { from: point, parts, .. } = motion(from, to, instant)
+  samples.push(
+    Sample(time, rounded(point.x, parts), rounded(point.y, parts), rounded(point.z, parts))
+  )
+}
+
+fn rounded(n: Integer, parts: Integer) -> Coordinate {
+  Length.units(small(divide(n, parts, :half_even)))
 }

@@ -1,5 +1,5 @@
-import nearmiss { Block, Radius, Reason, Report, Sample, Track, chart_delays }
-import ./geometry { geometric_report }
+import nearmiss { Block, CutError, Radius, Reason, Report, Sample, Track, chart_delays }
+import ./geometry { geometric_part, geometric_report }
 
 // A track with no gap limit, which is absent outside its samples.
 pub fn path(radius: Radius, take samples: List<Sample>) -> Track {
@@ -57,4 +57,15 @@ pub fn check_chart(track: Track, other: Track, probes: [Duration]) {
   if track.samples[0].time + latest > other.samples[other.samples.size - 1].time {
     expect chart.blocks.all(block => block.has_no_end == (block.last == latest))
   }
+}
+
+// Checks a cut against the geometric model, and returns its failure if it has one.
+pub fn check_cut(track: Track, start: Duration, end: Duration) -> CutError? {
+  expected = geometric_part(track, start, end) catch CutError(refusal) {
+    expect track.between(start, end) fails CutError(actual) and actual == refusal
+    return refusal
+  }
+
+  expect track.between(start, end) == expected
+  none
 }

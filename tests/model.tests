@@ -8,7 +8,7 @@ import nearmiss { Block, Chart, Reason, Track, Window, chart_delays, compare, fi
 import nearmiss { is_clear }
 import random
 import ./geometry { geometric_report }
-import ./helpers { check_chart, gives, moved }
+import ./helpers { check_chart, check_cut, gives, moved }
 
 // Samples are 1 to 6 microseconds apart, so every position on a tick is a whole number of 60ths.
 const parts = 60
@@ -301,4 +301,22 @@ test "charts of any size agree with the geometric model" (
 ) {
   check_chart(planned_track(first), planned_track(second), probes)
   check_chart(planned_track(first, first_gap), planned_track(second, second_gap), probes)
+}
+
+// Coordinates here are a few millionths, so most new samples are rounded, and many are ties.
+test "a part is where its track is at every microsecond, with the same gaps" (seed: u64) {
+  var rng = random.new(seed)
+  track = random_track(edit rng)
+  for _ in 0..30 {
+    start = first_tick(track) - 4 + rng.below(last_tick(track) - first_tick(track) + 8)
+    end = start + rng.below(20)
+    if check_cut(track, start * 1us, end * 1us) is not none { continue }
+
+    part = track.between(start * 1us, end * 1us)
+    for tick in start..=end {
+      expect is_present(part, tick) == is_present(track, tick)
+      expect is_in_gap(part, tick, tick) == is_in_gap(track, tick, tick)
+      expect minus(position(part, tick), position(track, tick)).all(off => 2 * off.abs() <= parts)
+    }
+  }
 }

@@ -1,10 +1,10 @@
 // Compares the package with the geometric model, at the sizes that people use and at the largest.
 
 import nearmiss { Coordinate, Length, Presence, Radius, Report, Sample, Track }
-import nearmiss { Block, Reason, chart_delays, compare, first_clear_delay, is_clear }
+import nearmiss { Block, CutError, Reason, chart_delays, compare, first_clear_delay, is_clear }
 import random
 import ./geometry { geometric_report }
-import ./helpers { check_chart, moved }
+import ./helpers { check_chart, check_cut, moved }
 
 // A track's times are a few beats apart, counted in microseconds from the origin, and its positions
 // are a few paces apart, in millionths. Whole beats and paces make ties and exact touches common.
@@ -90,6 +90,20 @@ test "charts agree with the geometric model at every scale" (seed: u64) {
   }
 }
 
+// Cuts a random track at random times, which may be beyond either end.
+fn Scale.check_random_cut(self, edit rng: random.Rng) -> CutError? {
+  track = @random_track(edit rng)
+  start = @origin * 1us + @random_beats(edit rng, 0, 20)
+  check_cut(track, start, start + @random_beats(edit rng, -1, 15))
+}
+
+test "cuts agree with the geometric model at every scale" (seed: u64) {
+  var rng = random.new(seed)
+  for scale in Scale.all {
+    for _ in 0..10 { _ = scale.check_random_cut(edit rng) }
+  }
+}
+
 // Without this, the tests above could pass on tracks that never meet.
 test "each scale's random tracks give every kind of report" {
   scale = each(Scale.all)
@@ -122,4 +136,15 @@ test "each scale's random tracks give every kind of block" {
     expect alike.count(block => block.last == latest and not block.has_no_end) >= 1
     expect alike.count(block => block.has_no_end) >= 1
   }
+}
+
+test "each scale's random cuts give parts, and every kind of failure" {
+  scale = each(Scale.all)
+  var rng = random.new(1), refusals = List<CutError?>()
+  for _ in 0..200 { refusals.push(scale.check_random_cut(edit rng)) }
+
+  expect refusals.count(refusal => refusal is none) >= 50
+  expect refusals.count(refusal => refusal is some(:backward)) >= 5
+  expect refusals.count(refusal => refusal is some(:absent)) >= 5
+  expect refusals.count(refusal => refusal is some(:in_gap(_, _))) >= 5
 }

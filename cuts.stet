@@ -23,6 +23,50 @@ pub CutError is Shown {
 // nearest millionth, and is absent beyond it. An end that isn't cut stays as it is. It fails if the
 // span is backward, the thing is absent for all of it, or a cut is inside a gap.
 pub fn Track.between(self, start: Duration, end: Duration) -> Track fails CutError {
+  spec from = start.micros()
+  spec to = end.micros()
+  spec cuts_start = from > first_tick(self)
+  spec cuts_end = to < last_tick(self)
+  claim succeeds
+    == ((any time: Instant { time.is_in(from, to) and is_present(self, time) })
+      and not is_in_gap(self, instant(from))
+      and not is_in_gap(self, instant(to)))
+
+  claim if succeeds { result.radius == @radius and result.max_gap == @max_gap }
+
+  // The part stops at each cut, and keeps each end that isn't cut.
+  claim if succeeds {
+    result.before == (if cuts_start { :absent } else { @before })
+      and result.after == (if cuts_end { :absent } else { @after })
+      and (if cuts_start { first_tick(result) == from })
+      and (if cuts_end { last_tick(result) == to })
+  }
+
+  // It has every sample in the span, and the only others are at the cuts.
+  claim if succeeds {
+    every sample in @samples {
+      if start <= sample.time <= end { result.samples.has(sample) }
+    }
+  }
+
+  claim if succeeds {
+    every sample in result.samples {
+      (start <= sample.time <= end and @samples.has(sample))
+        or (cuts_start and sample.time == start)
+        or (cuts_end and sample.time == end)
+    }
+  }
+
+  claim if succeeds {
+    every sample in result.samples { is_rounded_from(sample, self) }
+  } by {
+    samples_are_exact(self)
+  }
+
+  claim if not cuts_start and not cuts_end { succeeds and result == self }
+  claim never panics
+  claim terminates
+
   if start > end { fail :backward }
 
   (earliest, latest) = (@samples[0].time, @last_time())
@@ -48,11 +92,21 @@ pub fn Track.between(self, start: Duration, end: Duration) -> Track fails CutErr
 
 // How many samples are at or before `time`.
 fn Track.count_by(self, time: Duration) -> Size {
+  claim result == reached(self, time.micros())
+
   @samples.partition_point(sample => sample.time <= time)
 }
 
 // The track's own sample at that time, or a new one where the thing is then.
 fn Track.sample_at(self, time: Duration) -> Sample fails CutError {
+  claim fails == is_in_gap(self, instant(time.micros()))
+  claim if succeeds { result.time == time and is_rounded_from(result, self) }
+  claim if succeeds {
+    every sample in @samples {
+      if sample.time == time { result == sample }
+    }
+  }
+
   leg = @leg(@count_by(time))
   Leg { from, to } = leg
   if time == from.time or from == to { return Sample { ..from, time } }
@@ -74,6 +128,8 @@ fn Track.sample_at(self, time: Duration) -> Sample fails CutError {
 // millionth whenever `from` is odd.
 fn interpolate(from: Coordinate, to: Coordinate, done: Int, whole: Int) -> Coordinate {
   require 0 < done < whole <= 1 << 61
+  claim is_nearest(result.units, from.units * (whole - done) + to.units * done, whole)
+  claim never panics
 
   weighted = i128(from.units) * (whole - done) + i128(to.units) * done
   Length.units(Int(weighted.div_round(whole, :half_even) else never))

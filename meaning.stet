@@ -109,6 +109,29 @@ pub spec fn place_at(track: Track, time: Instant) -> Place {
   place_between(track.samples[next - 1], track.samples[next], time)
 }
 
+// On each axis, the two places are within half a millionth of each other.
+pub spec fn is_almost_at(p: Place, q: Place) -> Bool {
+  is_within_half(p.x * q.parts - q.x * p.parts, p.parts * q.parts)
+    and is_within_half(p.y * q.parts - q.y * p.parts, p.parts * q.parts)
+    and is_within_half(p.z * q.parts - q.z * p.parts, p.parts * q.parts)
+}
+
+pub spec fn is_within_half(offset: Int, parts: Int) -> Bool { -parts <= 2 * offset <= parts }
+
+// The sample is where the track is at its time, once each coordinate is rounded.
+pub spec fn is_rounded_from(sample: Sample, track: Track) -> Bool {
+  exact = place_at(track, instant(sample.time.micros()))
+  is_nearest(sample.x.units, exact.x, exact.parts)
+    and is_nearest(sample.y.units, exact.y, exact.parts)
+    and is_nearest(sample.z.units, exact.z, exact.parts)
+}
+
+// No whole number is nearer to exact / parts, and a tie goes to the even one.
+pub spec fn is_nearest(rounded: Int, exact: Int, parts: Int) -> Bool {
+  offset = rounded * parts - exact
+  is_within_half(offset, parts) and (2 * offset.abs() < parts or rounded % 2 == 0)
+}
+
 pub spec fn squared_between(p: Place, q: Place) -> Fraction {
   opaque
 

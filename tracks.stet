@@ -1,6 +1,11 @@
 // A track is a list of timed positions, joined by straight, steady motion.
 
-part cuts
+part cuts, proofs/cuts
+
+import ./meaning {
+  Instant, first_tick, instant, is_in_gap, is_nearest, is_present, is_rounded_from, last_tick,
+  reached,
+}
 
 // A distance in the caller's own unit, such as metres or pixels, exact to a millionth.
 pub type Length = Decimal(6)

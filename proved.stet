@@ -5,14 +5,16 @@ import ./meaning {
   Instant, Place, earliest_tick, first_tick, instant, is_always_close_from, is_always_close_until,
   is_in_contact, is_in_gap, is_known, is_present, is_shared, is_too_close, is_unknown, is_within,
   last_tick, latest_tick, place_at, reached, square, squared_between, squared_distance, stays_clear,
-  would_be_clear,
+  would_be_clear, is_almost_at,
 }
 import ./nearmiss { Encounter, Report, Track, chart_delays, compare, first_clear_delay, is_clear }
 import ./parking { end_parked_too_close, start_parked_too_close }
+import ./proofs/parts { follows_track }
 import ./proofs/reports { being_right_is_mutual, is_right, same_report }
 import ./proofs/stretches { is_exactly, is_same_place, same_distance }
 import ./proofs/waiting { delay_means_delayed }
 import ./separation { is_transitive }
+import ./timeline { has_span }
 
 // Being clear in the shared time is enough, even for things that are parked for ever: whenever both
 // are present, neither is in a gap, and they don't touch.
@@ -229,4 +231,41 @@ proof fn delay_is_clear(track: Track, others: [Track], delay: Duration) {
       delay_means_delayed(track, delay, moved, other)
     }
   }
+}
+
+// At every instant of the span, a part is present and known just when its track is, and is where
+// the track is, to within half a millionth on each axis.
+pub proof fn parts_follow_their_tracks(
+  track: Track,
+  start: Duration,
+  end: Duration,
+  time: Instant,
+) {
+  require time.is_in(start.micros(), end.micros())
+  claim if track.between(start, end) returns part {
+    is_present(part, time) == is_present(track, time)
+      and is_in_gap(part, time) == is_in_gap(track, time)
+      and is_almost_at(place_at(part, time), place_at(track, time))
+  }
+
+  if track.between(start, end) returns part {
+    follows_track(part, track, start.micros(), end.micros(), time)
+  }
+}
+
+// Cutting a track never turns unknown time in the span into clear time.
+pub proof fn cuts_hide_no_gap(
+  track: Track,
+  start: Duration,
+  end: Duration,
+  other: Track,
+  time: Instant,
+) {
+  require time.is_in(start.micros(), end.micros()), is_unknown(track, other, time)
+  claim if track.between(start, end) returns part and compare(part, other) returns report {
+    has_span(report.unknown, time) and not is_clear(part, other)
+  }
+
+  parts_follow_their_tracks(track, start, end, time)
+  if track.between(start, end) returns part { prove is_unknown(part, other, time) }
 }

@@ -59,6 +59,7 @@ demo/main.stet -o tmp/demo`, and run tmp/demo.
 | `Sample(time, x, y, z = 0)` | A position at a time. `Sample.from_floats(seconds, x, y, z = 0.0)` rounds floats, and returns none for one that's NaN or out of range. |
 | `Track.new(samples, radius, max_gap, before = :absent, after = :absent)` | Joins samples by straight, steady motion. It fails if there are none, if their times don't strictly increase, or if `max_gap` is negative. |
 | `track.delayed(delay)` | The same motion, started later, or earlier if the delay is negative. It fails if a time would leave the range of a Duration. |
+| `track.between(start, end)` | The part of the track in that span of time, as an ordinary track. It fails if the span is backward, the thing is absent for all of it, or a cut is inside a gap. See below. |
 | `compare(a, b)` | A `Report`, with the `closest` approach, the `encounters` and the `unknown` spans. Each encounter has a `start`, an `end`, its own `closest`, and the marks `has_no_start` and `has_no_end`. An approach has a `time` and a `distance` between centres. |
 | `is_clear(a, b)` | True if there's no encounter and nothing is unknown. An empty list of encounters doesn't show that by itself. |
 | `first_clear_delay(track, others, candidates)` | The earliest candidate at which `track` is clear of all the others, or none. It fails if a delay that it tries does. |
@@ -93,6 +94,55 @@ demo/main.stet -o tmp/demo`, and run tmp/demo.
 - **Speed.** Comparing is linear in the samples that overlap, and a search repeats it for each
   candidate and each other track, even if the conflict comes early. A parked thing overlaps all of
   the other's samples on that side. Comparing two tracks of a million samples takes a second or two.
+
+## Cutting a track down
+`track.between(start, end)` keeps just the part in a span, such as what's still ahead, or the time
+around an incident. The span includes both its ends. The part has the same radius and gap limit, and
+the samples in the span are kept as they are, times included.
+
+```stet
+import local/nearmiss { Sample, Track, compare }
+
+fn robot(take samples: List<Sample>) -> Track {
+  Track.new(samples, radius: 0.5, max_gap: none, before: :parked, after: :parked)
+}
+
+fn main() {
+  east = robot([Sample(0s, -5, 0), Sample(10s, 5, 0)])
+  north = robot([Sample(0s, 0, -5), Sample(10s, 0, 5)])
+
+  // The two met at 5s, but that's in the past now.
+  ahead = east.between(5.5s, 20s)
+  for sample in ahead.samples { Console.print("x is {sample.x} at {sample.time}") }
+  if compare(ahead, north).closest is some(closest) {
+    Console.print("the closest is {closest.distance} at {closest.time}")
+  }
+}
+```
+```text
+x is 0.500000 at 5.5s
+x is 5.000000 at 10s
+the closest is 0.707107 at 5.5s
+```
+
+- **A cut** is a `start` after the track's first sample, or an `end` before its last. The part has
+  one sample at that time, and is absent beyond it, so it can't be hit there. A cut while the thing
+  is parked gets a sample where it stands.
+- **An end that isn't cut** stays as it is, and gains no sample. If it's parked, the part is still
+  there outside the span, and a report may cover that time too.
+- **Rounding.** A cut between two samples gets a new one on the straight line between them. Each
+  coordinate is rounded to the nearest millionth, and a tie goes to the even one. So from a cut to
+  the nearest sample, the part may be up to half a millionth from the track on each axis. Other
+  calls go by the part's own samples, so their answers can differ there: two things that only just
+  touch may only just miss, or the reverse. A cut at a sample rounds nothing.
+- **It fails** with a `CutError`, for the first of these that applies:
+  - `:backward`, if `start` is after `end`.
+  - `:absent`, if the thing is absent for the whole span.
+  - `:in_gap(from, to)`, if a cut is strictly inside the gap between the samples at those times. A
+    sample there would be a guess, and could make unknown time look clear. Move the cut to `from` or
+    `to`. A gap that's wholly in the span is kept, and is still unknown.
+- **Speed** is linear in the samples that are kept, after a binary search. Keeping a million takes
+  some tens of milliseconds, and keeping ten of a million takes about a microsecond.
 
 ## Charting delays
 `chart_delays` needs no candidates. It accounts for every whole microsecond of delay from `earliest`
@@ -196,6 +246,18 @@ had always been, there's one marked `has_no_start`.
   later delay for the same reason, even one that's too large for a Duration.
 - The call fails exactly when the range is backward, or either end would move a sample out of range.
 
+**A part that's cut from a track:**
+- Every sample in the span is in it, unchanged. Its only other samples are at the cuts, where the
+  track is then, rounded as above. No time has two samples.
+- It has the same radius and gap limit. It begins or finishes at each cut and is absent beyond it,
+  and an end that isn't cut stays parked or absent.
+- At every instant of the span, it's where the track is, to within half a millionth on each axis.
+  It's present just when the track is, and in a gap just when the track is. So time in the span
+  that's unknown against another track is still reported as unknown, and never counts as clear.
+- A span that holds all the samples gives back the same track.
+- The call fails exactly when the span is backward, the thing is absent for all of it, or a cut is
+  inside a gap.
+
 **Each call in the table ends, and doesn't panic, if its radii and coordinates are in range.** That
 leaves out running out of memory, or of stack inside Stet's `big` library or a chart's search, which
 goes one call deeper each time that it halves a track. All the proofs rely on the claims of `big`
@@ -206,10 +268,11 @@ Examples check how `Sample.from_floats` rounds and what it refuses, which error 
 and the errors' messages. Speed isn't proved. A script checks the answers for tracks of a million
 samples, and prints how long they take. Another fails if `compare`, `is_clear` or
 `first_clear_delay` is slowed by samples that overlap nothing. A third times charts of 40 robots on
-seven kinds of floor.
+seven kinds of floor. A fourth fails if a cut is slowed by the samples outside its span.
 
 The proofs can't show that meaning.stet says the right thing, so whole reports, delays and charts
 are also compared with two slow models, on random tracks with gaps. One visits every microsecond of
 a tiny world. The other uses exact geometry, on seconds and metres, on animation frames and sea
 voyages, and at the limits of every range. That one checks a chart at the edges and the middle of
-each block, and at a few random delays.
+each block, and at a few random delays. Random cuts, and the reasons that they fail, are compared
+with the exact model too, and the tiny one checks each part at every microsecond of its span.

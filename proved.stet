@@ -267,5 +267,4 @@ pub proof fn cuts_hide_no_gap(
   }
 
   parts_follow_their_tracks(track, start, end, time)
-  if track.between(start, end) returns part { prove is_unknown(part, other, time) }
 }

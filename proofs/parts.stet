@@ -7,7 +7,7 @@ import ../meaning {
 import ../tracks { Sample, Track }
 import ./stretches { is_exactly, is_same_place }
 
-// What `between` claims of its part.
+// This follows from what `between` claims of its part.
 pub spec fn is_cut_from(part: Track, track: Track, start: Int, end: Int) -> Bool {
   (cuts_start, cuts_end) = (start > first_tick(track), end < last_tick(track))
   start <= end
@@ -37,7 +37,6 @@ pub proof fn follows_track(part: Track, track: Track, start: Int, end: Int, time
     (from, to) = (part.samples[next - 1], part.samples[next])
     leg = reached(track, from.time.micros())
     share_a_leg(part, track, start, end, next)
-    prove reached(track, time.tick) == leg
     near_leg(track, leg, from)
     near_leg(track, leg, to)
     stays_near(from, to, track.samples[leg - 1], track.samples[leg], time)
@@ -54,7 +53,7 @@ proof fn share_a_leg(part: Track, track: Track, start: Int, end: Int, next: Int)
   spec leg = reached(track, tick_of(part, next - 1))
   claim 0 < leg < track.samples.size and tick_of(part, next) <= tick_of(track, leg)
 
-  prove first_tick(track) <= tick_of(part, next - 1) < last_tick(track)
+  // If the leg ends in the span, the part has kept that sample, so it can't have skipped past it.
   if tick_of(track, leg) <= end { prove part.samples.has(track.samples[leg]) }
 }
 
@@ -75,8 +74,6 @@ proof fn near_leg(track: Track, leg: Int, sample: Sample) {
     prove reached(track, time.tick) == leg + 1
     prove is_exactly(place_at(track, time), track.samples[leg])
     prove place_of(sample) == place_of(track.samples[leg])
-  } else {
-    prove reached(track, time.tick) == leg
   }
 }
 
@@ -145,6 +142,7 @@ proof fn stays_near(from: Sample, to: Sample, first: Sample, last: Sample, time:
   )
 }
 
+// On one axis, the offset along the way is a weighted mean of the offsets at the two ends.
 proof fn mean_is_near(
   offset: Int,
   from: Int,

@@ -207,11 +207,15 @@ These hold for tracks of any size, and at every fraction of a microsecond. They'
 that a track holds, so about floats only once those are rounded. meaning.stet defines positions,
 gaps and "too close" for the claims, without using the package's code.
 
+"Too close", "unknown" and "clear" only cover the time when both things are present, so two tracks
+that share no time are clear. A clear delay is only safe to wait out if the track is `:parked` at
+its start, and a part whose start was cut never is.
+
 **A report,** over the time that it covers, which stops at the outermost sample:
 - Every instant at which the two are known to be too close is inside a reported encounter.
-- There are no false alarms. The two really are too close at an encounter's closest approach, and
-  at some instant strictly inside each of its microseconds. So an end that falls exactly on one
-  isn't widened, and two encounters are only joined if they touch once they're rounded.
+- There are no false alarms. The two really are too close at some instant in every encounter, and in
+  every microsecond that it lasts. Its ends are rounded outward no further than they have to be, and
+  two encounters are only joined if they touch once they're rounded.
 - Encounters are in order, and never overlap or touch, so an unbroken one is reported once.
 - Every instant in a gap is in an unknown span, and every instant strictly inside such a span is in
   a gap. The spans are in order and never overlap, and two only touch where both positions are known.
@@ -223,14 +227,14 @@ gaps and "too close" for the claims, without using the package's code.
 - Only one report meets those rules, and swapping the tracks gives an identical one, marks included.
 
 **Beyond the outermost sample,** a report lists nothing. Two things that are both parked there stay
-as far apart as they are at that sample, so they're never closer than the report's closest approach.
-If they're too close there, a reported encounter runs right up to that sample. If from some time on
-they stay too close for ever, there's an encounter marked `has_no_end`, and if until some time they
-had always been, there's one marked `has_no_start`.
+as far apart as they are at that sample, so the report misses no closer approach. If they're too
+close there, a reported encounter runs right up to that sample. Two that end up too close for ever
+always get an encounter marked `has_no_end`, and two that had always been too close get one marked
+`has_no_start`.
 
 **Being clear, and delays:**
 - `is_clear` is true exactly when no instant is too close or unknown, whichever track comes first.
-  Things that it passes never touch, even if they stay parked for ever.
+  That includes all the time that they stay parked, before and after their samples.
 - A suggested delay is a candidate that's clear of every other track, and no earlier candidate is.
   If none is suggested, none is clear. The search only fails if a candidate would move a sample out
   of range, and no earlier one is clear.
@@ -254,14 +258,15 @@ had always been, there's one marked `has_no_start`.
 - At every instant of the span, it's where the track is, to within half a millionth on each axis.
   It's present just when the track is, and in a gap just when the track is. So time in the span
   that's unknown against another track is still reported as unknown, and never counts as clear.
+  The same isn't true of encounters: rounding at a cut can lose a bare touch, or add one.
 - A span that holds all the samples gives back the same track.
 - The call fails exactly when the span is backward, the thing is absent for all of it, or a cut is
   inside a gap.
 
 **Each call in the table ends, and doesn't panic, if its radii and coordinates are in range.** That
-leaves out running out of memory, or of stack inside Stet's `big` library or a chart's search, which
-goes one call deeper each time that it halves a track. All the proofs rely on the claims of `big`
-and of std.
+doesn't cover running out of memory or stack. Only Stet's `big` library and a chart's search are
+recursive, and the search goes one call deeper each time that it halves a track. All the proofs rely
+on the claims of `big` and of std.
 
 ## What's only tested
 Examples check how `Sample.from_floats` rounds and what it refuses, which error a call fails with,

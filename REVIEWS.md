@@ -62,3 +62,69 @@ user. Every radius is 0.5, a sample is (time, x, y), and East and North are the 
 
 Also, README.md's "a second or two" for comparing a million samples assumes few encounters. With an
 encounter on every leg, it took 12 s.
+
+## 2027-01-08, at 592459a
+A second look at the same code, where the review above didn't look. I found no wrong answer and no
+panic. The slow chart above is still there, and it doesn't need a loop: two more kinds of route
+break the same promise.
+
+**Tried,** from a separate project that added the package:
+- Which error each call fails with, and the index or gap that it names, since that isn't proved.
+  50,000 random lists of samples, with times near 0 and both limits, all agreed with my own model.
+- `Sample.from_floats` on 200,000 sets of floats, against exact decimal rounding. They had ties,
+  Unix times, random bits and the edges of each range. All agreed.
+- Getting round `Track.new` from outside, by editing a field, rebuilding the record or reading one
+  from JSON. The compiler refuses each. `stet release` passes.
+- Charts of shuttles in neighbouring aisles, robots in neighbouring rooms or on two floors, a route
+  with a corner, drones at different heights, 400,000 blocks, 100,000 other tracks, and a track
+  against itself.
+- Cutting a part again and again, and charting against other tracks that were cut.
+
+### Bug: a chart also takes minutes for a route with a corner, or for routes at different heights
+In both inputs, every radius is 0.5, there's no gap limit, and the tracks are absent at both ends.
+The call is `chart_delays(track, others, 0s, 24h)`.
+
+**Right answer.** One window, from 0s to 24h, in a second or so. README.md says that each other
+track costs about n log n, and that a pair of legs only costs more "if they pass near each other".
+No two legs here come closer than 3, and they touch at 1.
+
+1. **A corner.** A cart drives at 1 a second from (0, 0) to (10, 0), on to (10, 10), and back the
+   same way, over and over. A machine stands at (7, 3). Both have a sample every 0.1 s for 24 hours.
+   The right window came after **164 s**. With the machine at (13, 3), just as far from the route,
+   it takes 0.03 s.
+2. **Different heights.** 41 drones each keep to their own height over one field, with just 1,440
+   samples each. Drone k's sample i is at i minutes, with x = 10 × ((37i² + 11ki) mod 101),
+   y = 10 × ((53i² + 29ki) mod 103) and z = 50 + 5k. Drone 0 is charted against drones 1 to 40. The
+   right window came after **50 s**, or 109 s if the heights are 2 apart instead of 5. With the
+   others moved 1,005 along x, it takes 0.2 s.
+
+Both grow with the square of the length:
+
+| Length of the tracks, and of the range | 6h | 12h | 24h |
+|-|-|-|-|
+| A corner | 9 s | 42 s | 164 s |
+| Different heights | 3 s | 11 s | 50 s |
+
+### For the owner to decide
+Each of these follows from what README.md says, so I don't count it as a bug, but it could hurt a
+user. Every radius is 0.5, a sample is (time, x, y), and North is as above. Tracks are parked at
+both ends, unless I say otherwise.
+
+1. **Cutting another track's end makes late delays look clear.** README.md warns about a cut start
+   on the track that waits, but the others vanish at their cut ends too. Take its chart example,
+   where (0s, -5, 0), (10s, 5, 0), (15s, 0, 0) rules out North for ever from 8.585787s. Cut that
+   track to 0s to 12s, and the chart is clear from 1.414214s to 20s. Of 0s and 10s, the search
+   suggests 10s, which is a hit dead centre at 15s. Should time beyond a cut be unknown, and not
+   absent?
+2. **One old dropout rules out every delay for a parked robot.** Take (-3600s, 1000, 0),
+   (-3598s, 1000, 0), (-3597s, 1000, 0), with a gap limit of 1s. It missed one sample, an hour
+   before North starts and 1,000 away. North's chart from 0s to 1h is one `:unknown` block, marked
+   `has_no_end`, and the search suggests nothing. README.md says to park a robot, and for that mark,
+   to "find another route or parking place", but none would help. Cutting the other track after its
+   gap would. Should README.md say so?
+3. **Rounding adds up if a part is cut again.** A caller may keep "what's still ahead" with
+   `ahead = ahead.between(now, end)`. Do that every 10 ms to (0s, 0, 0), (600s, 60.015, 0). At 300s
+   the part is at x = 30, where the track is at 30.0075, which is 15,000 times the half millionth of
+   one cut. It's then clear of the single sample (300s, 31.002, 0), absent at both ends, which the
+   track hits. One cut from the whole track finds that hit. Should README.md say always to cut from
+   the whole track?

@@ -1,0 +1,31 @@
+// Cuts tracks at the present, and asks how long a robot should wait.
+
+import nearmiss { Block, Chart, Sample, Track, Window, chart_delays, first_clear_delay }
+
+fn robot(take samples: List<Sample>) -> Track {
+  Track.new(samples, 0.5, max_gap: none, before: :parked, after: :parked)
+}
+
+fn east() -> Track { robot([Sample(0s, -5, 0), Sample(10s, 5, 0)]) }
+fn north() -> Track { robot([Sample(0s, 0, -5), Sample(10s, 0, 5)]) }
+
+fn window(first: Duration, last: Duration) -> Window { Window { first, last } }
+
+fn too_close(first: Duration, last: Duration, has_no_end: Bool = false) -> Block {
+  Block { first, last, other: 0, reason: :too_close, has_no_end }
+}
+
+test "no delay helps a robot that's hit where it waits" {
+  ahead = east().between(5s, 20s)
+  other = north().delayed(1s).between(5s, 20s)
+  expect first_clear_delay(ahead, [other], [0s, 1s, 2s, 3s]) is none
+  expect chart_delays(ahead, [other], 0s, 20s)
+    == Chart { windows: [], blocks: [too_close(0s, 20s, has_no_end: true)] }
+}
+
+test "a robot that waits has to leave before another reaches its cut" {
+  expect chart_delays(east().between(5s, 20s), [north().delayed(5s)], 0s, 20s) == Chart {
+    windows: [window(0s, 3.585786s)],
+    blocks: [too_close(3.585787s, 20s, has_no_end: true)],
+  }
+}

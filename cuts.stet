@@ -22,7 +22,8 @@ pub CutError is Shown {
 // sample is a cut, and so is an end before the last. The part has a sample at a cut, rounded to the
 // nearest millionth, and is absent beyond it. An end that isn't cut stays as it is. It fails if the
 // span is backward, the thing is absent for all of it, or a cut is inside a gap.
-pub fn Track.between(self, start: Duration, end: Duration) -> Track fails CutError {
+pub fn Track.between(self, start: Duration, end: Duration, waits: Bool = false) -> Track
+    fails CutError {
   spec from = start.micros()
   spec to = end.micros()
   spec cuts_start = from > first_tick(self)
@@ -34,9 +35,9 @@ pub fn Track.between(self, start: Duration, end: Duration) -> Track fails CutErr
 
   claim if succeeds { result.radius == @radius and result.max_gap == @max_gap }
 
-  // The part stops at each cut, and keeps each end that isn't cut.
+  // The part stops at each cut, or waits at its start, and keeps each end that isn't cut.
   claim if succeeds {
-    result.before == (if cuts_start { :absent } else { @before })
+    result.before == (if not cuts_start { @before } else if waits { :parked } else { :absent })
       and result.after == (if cuts_end { :absent } else { @after })
       and (if cuts_start { first_tick(result) == from })
       and (if cuts_end { last_tick(result) == to })

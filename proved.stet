@@ -5,7 +5,7 @@ import ./meaning {
   Instant, Place, earliest_tick, first_tick, instant, is_always_close_from, is_always_close_until,
   is_in_contact, is_in_gap, is_known, is_present, is_shared, is_too_close, is_unknown, is_within,
   last_tick, latest_tick, place_at, reached, square, squared_between, squared_distance, stays_clear,
-  would_be_clear, is_almost_at,
+  would_be_clear, is_almost_at, place_of,
 }
 import ./nearmiss { Encounter, Report, Track, chart_delays, compare, first_clear_delay, is_clear }
 import ./parking { end_parked_too_close, start_parked_too_close }
@@ -239,16 +239,17 @@ pub proof fn parts_follow_their_tracks(
   track: Track,
   start: Duration,
   end: Duration,
+  waits: Bool,
   time: Instant,
 ) {
   require time.is_in(start.micros(), end.micros())
-  claim if track.between(start, end) returns part {
+  claim if track.between(start, end, waits) returns part {
     is_present(part, time) == is_present(track, time)
       and is_in_gap(part, time) == is_in_gap(track, time)
       and is_almost_at(place_at(part, time), place_at(track, time))
   }
 
-  if track.between(start, end) returns part {
+  if track.between(start, end, waits) returns part {
     follows_track(part, track, start.micros(), end.micros(), time)
   }
 }
@@ -258,13 +259,56 @@ pub proof fn cuts_hide_no_gap(
   track: Track,
   start: Duration,
   end: Duration,
+  waits: Bool,
   other: Track,
   time: Instant,
 ) {
   require time.is_in(start.micros(), end.micros()), is_unknown(track, other, time)
-  claim if track.between(start, end) returns part and compare(part, other) returns report {
+  claim if track.between(start, end, waits) returns part and compare(part, other) returns report {
     has_span(report.unknown, time) and not is_clear(part, other)
   }
 
-  parts_follow_their_tracks(track, start, end, time)
+  parts_follow_their_tracks(track, start, end, waits, time)
+}
+
+// A robot that waits out a clear delay at its cut isn't hit there, by anything that's present.
+pub proof fn waiting_at_a_cut_is_safe(
+  track: Track,
+  start: Duration,
+  end: Duration,
+  delay: Duration,
+  other: Track,
+  time: Instant,
+) {
+  require start.micros() > first_tick(track)
+  require time.is_by(start.micros() + delay.micros()), is_present(other, time)
+  claim if track.between(start, end, waits: true) returns part
+      and part.delayed(delay) returns moved
+      and is_clear(moved, other) {
+    not is_in_gap(other, time)
+      and not squared_between(place_of(part.samples[0]), place_at(other, time))
+        .is_at_most(square(track.radius.units + other.radius.units))
+  }
+
+  if track.between(start, end, waits: true) returns part and part.delayed(delay) returns moved {
+    clear_things_never_touch(moved, other, time)
+    (cut, here, there) = (place_of(part.samples[0]), place_at(moved, time), place_at(other, time))
+    prove is_same_place(here, cut)
+    same_distance(here, cut, there, there)
+    reach = square(track.radius.units + other.radius.units)
+    is_transitive(squared_between(here, there), squared_between(cut, there), reach)
+  }
+}
+
+// Waiting changes nothing but where the thing is before a cut start.
+pub proof fn waiting_only_parks_a_cut_start(track: Track, start: Duration, end: Duration) {
+  claim (track.between(start, end, waits: true) fails _) == (track.between(start, end) fails _)
+  claim if track.between(start, end, waits: true) returns waiting
+      and track.between(start, end) returns part {
+    waiting.samples == part.samples
+      and waiting.radius == part.radius
+      and waiting.max_gap == part.max_gap
+      and waiting.after == part.after
+      and waiting.before == if start.micros() > first_tick(track) { :parked } else { part.before }
+  }
 }

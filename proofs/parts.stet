@@ -12,7 +12,7 @@ pub spec fn is_cut_from(part: Track, track: Track, start: Int, end: Int) -> Bool
   (cuts_start, cuts_end) = (start > first_tick(track), end < last_tick(track))
   start <= end
     and part.max_gap == track.max_gap
-    and part.before == (if cuts_start { :absent } else { track.before })
+    and (cuts_start or part.before == track.before)
     and part.after == (if cuts_end { :absent } else { track.after })
     and first_tick(part) == min(max(first_tick(track), start), end)
     and last_tick(part) == min(max(last_tick(track), start), end)

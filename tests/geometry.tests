@@ -4,7 +4,9 @@
 // that segment with a sphere by a closed formula, where the package searches along a parabola.
 
 import big { Integer }
-import nearmiss { Approach, Coordinate, CutError, Encounter, Length, Report, Sample, Span, Track }
+import nearmiss {
+  Approach, Coordinate, CutError, Encounter, Length, Presence, Report, Sample, Span, Track,
+}
 
 data Vector { x: Integer, y: Integer, z: Integer }
 
@@ -231,7 +233,7 @@ fn add_span(edit spans: List<Span>, span: Span, may_join: Bool) {
 }
 
 // Follows the ticket's rules for a cut one by one, and looks at every sample.
-pub fn geometric_part(track: Track, start: Duration, end: Duration) -> Track {
+pub fn geometric_part(track: Track, start: Duration, end: Duration, waits: Bool) -> Track {
   if start > end { fail CutError.backward }
 
   cuts_start = track.samples.any(sample => sample.time < start)
@@ -240,11 +242,12 @@ pub fn geometric_part(track: Track, start: Duration, end: Duration) -> Track {
   if cuts_start { add_cut(edit samples, track, start) }
   if cuts_end { add_cut(edit samples, track, end) }
 
+  at_cut: Presence = if waits { :parked } else { :absent }
   Track.new(
     samples.sorted_by(sample => sample.time),
     track.radius,
     track.max_gap,
-    before: if cuts_start { :absent } else { track.before },
+    before: if cuts_start { at_cut } else { track.before },
     after: if cuts_end { :absent } else { track.after },
   )
 }

@@ -59,13 +59,15 @@ pub fn check_chart(track: Track, other: Track, probes: [Duration]) {
   }
 }
 
-// Checks a cut against the geometric model, and returns its failure if it has one.
+// Checks a cut against the geometric model, waiting and not, and returns its failure if it has one.
 pub fn check_cut(track: Track, start: Duration, end: Duration) -> CutError? {
-  expected = geometric_part(track, start, end) catch CutError(refusal) {
+  expected = geometric_part(track, start, end, waits: false) catch CutError(refusal) {
     expect track.between(start, end) fails CutError(actual) and actual == refusal
+    expect track.between(start, end, waits: true) fails CutError(waiting) and waiting == refusal
     return refusal
   }
 
   expect track.between(start, end) == expected
+  expect track.between(start, end, waits: true) == geometric_part(track, start, end, waits: true)
   none
 }

@@ -16,7 +16,7 @@ fn too_close(first: Duration, last: Duration, has_no_end: Bool = false) -> Block
 }
 
 test "no delay helps a robot that's hit where it waits" {
-  ahead = east().between(5s, 20s)
+  ahead = east().between(5s, 20s, waits: true)
   other = north().delayed(1s).between(5s, 20s)
   expect first_clear_delay(ahead, [other], [0s, 1s, 2s, 3s]) is none
   expect chart_delays(ahead, [other], 0s, 20s)
@@ -24,8 +24,9 @@ test "no delay helps a robot that's hit where it waits" {
 }
 
 test "a robot that waits has to leave before another reaches its cut" {
-  expect chart_delays(east().between(5s, 20s), [north().delayed(5s)], 0s, 20s) == Chart {
-    windows: [window(0s, 3.585786s)],
-    blocks: [too_close(3.585787s, 20s, has_no_end: true)],
-  }
+  expect chart_delays(east().between(5s, 20s, waits: true), [north().delayed(5s)], 0s, 20s)
+    == Chart {
+      windows: [window(0s, 3.585786s)],
+      blocks: [too_close(3.585787s, 20s, has_no_end: true)],
+    }
 }

@@ -1,11 +1,7 @@
 # Notes
 
 ## Open questions
-- **What should a cut inside a gap do?** The ticket gives any cut between two samples a new sample
-  on the line between them. Inside a gap that's a guess, and what's left of the gap could be short
-  enough to count as clear, against rule 5. So that cut fails, and names the gap, and the caller can
-  move the cut to either end of it. Should the call widen the span to the whole gap by itself? The
-  part would then hold time that wasn't asked for.
+None.
 
 ## Rules that must always hold
 1. If two things come too close, even for an instant between samples, I'm told.
@@ -26,6 +22,7 @@
 12. When a track is cut down to a span, every sample in the span is in the part, unchanged.
 13. During the span, the part is where the track is, to within half a millionth on each axis.
 14. A span that holds all the samples gives back the same track.
+15. A part that waits differs from one that doesn't only by being parked before a cut start.
 
 ## Other rules
 - A thing is absent before its first sample and after its last, unless it's marked as parked at that

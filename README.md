@@ -59,7 +59,7 @@ demo/main.stet -o tmp/demo`, and run tmp/demo.
 | `Sample(time, x, y, z = 0)` | A position at a time. `Sample.from_floats(seconds, x, y, z = 0.0)` rounds floats, and returns none for one that's NaN or out of range. |
 | `Track.new(samples, radius, max_gap, before = :absent, after = :absent)` | Joins samples by straight, steady motion. It fails if there are none, if their times don't strictly increase, or if `max_gap` is negative. |
 | `track.delayed(delay)` | The same motion, started later, or earlier if the delay is negative. It fails if a time would leave the range of a Duration. |
-| `track.between(start, end)` | The part of the track in that span of time, as an ordinary track. It fails if the span is backward, the thing is absent for all of it, or a cut is inside a gap. See below. |
+| `track.between(start, end, waits = false)` | The part of the track in that span of time, as an ordinary track. If it `waits`, it's parked before a cut start. It fails if the span is backward, the thing is absent for all of it, or a cut is inside a gap. See below. |
 | `compare(a, b)` | A `Report`, with the `closest` approach, the `encounters` and the `unknown` spans. Each encounter has a `start`, an `end`, its own `closest`, and the marks `has_no_start` and `has_no_end`. An approach has a `time` and a `distance` between centres. |
 | `is_clear(a, b)` | True if there's no encounter and nothing is unknown. An empty list of encounters doesn't show that by itself. |
 | `first_clear_delay(track, others, candidates)` | The earliest candidate at which `track` is clear of all the others, or none. It fails if a delay that it tries does. |
@@ -128,6 +128,9 @@ the closest is 0.707107 at 5.5s
 - **A cut** is a `start` after the track's first sample, or an `end` before its last. The part has
   one sample at that time, and is absent beyond it, so it can't be hit there. A cut while the thing
   is parked gets a sample where it stands.
+- **Waiting.** With `waits: true`, the part is parked before a cut start instead of absent, and is
+  otherwise the same. Say so for a robot that you're going to delay, as in "Replanning from the
+  present" below. A start that isn't cut stays as it is, whatever you say.
 - **An end that isn't cut** stays as it is, and gains no sample. If it's parked, the part is still
   there outside the span, and a report may cover that time too.
 - **Rounding.** A cut between two samples gets a new one on the straight line between them. Each
@@ -202,6 +205,51 @@ The range, each window and each block include both their ends, and may be a sing
   - A block that reaches `latest` may be followed beyond it, to decide its mark. That can cost as
     much as charting twice the way to its real end, or until the other track has finished.
 
+## Replanning from the present
+To ask how long a robot should wait where it is now, cut its track with `waits: true`. Otherwise
+it's absent until it moves off, and you may be offered a delay in which it's hit where it stands.
+
+```stet
+import local/nearmiss { Sample, Track, first_clear_delay }
+
+fn robot(take samples: List<Sample>) -> Track {
+  Track.new(samples, radius: 0.5, max_gap: none, before: :parked, after: :parked)
+}
+
+// What's still ahead on a whole track. This keeps the track's end, however late that is.
+fn ahead(whole: Track, now: Duration, waits: Bool = false) -> Track {
+  last = whole.samples[whole.samples.size - 1]
+  whole.between(now, max(now, last.time), waits)
+}
+
+fn main() {
+  east = robot([Sample(0s, -5, 0), Sample(10s, 5, 0)])
+  north = robot([Sample(1s, 0, -5), Sample(11s, 0, 5)])
+
+  // At 2s, east is short of the crossing. At 5s, it's standing on it.
+  for now in [2s, 5s] {
+    ours = ahead(east, now, waits: true)
+    others = [ahead(north, now)]
+    match first_clear_delay(ours, others, [0s, 1s, 2s, 3s]) {
+      some(delay) => Console.print("at {now}, wait for {delay}")
+      none => Console.print("at {now}, none of those delays helps")
+    }
+  }
+}
+```
+```text
+at 2s, wait for 3s
+at 5s, none of those delays helps
+```
+
+- **Cut the others at the same start,** without `waits`. A waiting part stands at its cut at all
+  earlier times, so a whole track that passed that place in the past would seem to hit it.
+- **Park the robot's own track at its start.** Until `now` is after its first sample there's no cut,
+  so `waits` does nothing, and a track that's absent there is still absent while it waits.
+- **If another track's cut fails,** leave that track out only if the failure is `:absent`, which
+  here means that it has left. If it's `:in_gap(from, to)`, cut that track at `from` instead, so
+  that its gap stays unknown.
+
 ## What's proved
 These hold for tracks of any size, and at every fraction of a microsecond. They're about the samples
 that a track holds, so about floats only once those are rounded. meaning.stet defines positions,
@@ -209,7 +257,7 @@ gaps and "too close" for the claims, without using the package's code.
 
 "Too close", "unknown" and "clear" only cover the time when both things are present, so two tracks
 that share no time are clear. A clear delay is only safe to wait out if the track is `:parked` at
-its start, and a part whose start was cut never is.
+its start, and a part whose start was cut only is if it `waits`.
 
 **A report,** over the time that it covers, which stops at the outermost sample:
 - Every instant at which the two are known to be too close is inside a reported encounter.
@@ -254,7 +302,10 @@ always get an encounter marked `has_no_end`, and two that had always been too cl
 - Every sample in the span is in it, unchanged. Its only other samples are at the cuts, where the
   track is then, rounded as above. No time has two samples.
 - It has the same radius and gap limit. It begins or finishes at each cut and is absent beyond it,
-  and an end that isn't cut stays parked or absent.
+  except that one that waits is parked before a cut start. An end that isn't cut stays parked or
+  absent. Waiting changes nothing else about the part, or whether the call fails.
+- If a part waits at a cut start, and is clear of another track at some delay, nothing on that track
+  comes too close to it while it stands there.
 - At every instant of the span, it's where the track is, to within half a millionth on each axis.
   It's present just when the track is, and in a gap just when the track is. So time in the span
   that's unknown against another track is still reported as unknown, and never counts as clear.

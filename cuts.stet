@@ -22,6 +22,9 @@ pub CutError is Shown {
 // sample is a cut, and so is an end before the last. The part has a sample at a cut, rounded to the
 // nearest millionth, and is absent beyond it. An end that isn't cut stays as it is. It fails if the
 // span is backward, the thing is absent for all of it, or a cut is inside a gap.
+//
+// If it `waits`, the part is parked before a cut start instead, so it stands there at all earlier
+// times. Say so for a robot that's to be delayed, or it may be told to wait where it will be hit.
 pub fn Track.between(self, start: Duration, end: Duration, waits: Bool = false) -> Track
     fails CutError {
   spec from = start.micros()
@@ -86,7 +89,7 @@ pub fn Track.between(self, start: Duration, end: Duration, waits: Bool = false) 
     samples,
     radius: @radius,
     max_gap: @max_gap,
-    before: if start > earliest { :absent } else { @before },
+    before: if start <= earliest { @before } else if waits { :parked } else { :absent },
     after: if end < latest { :absent } else { @after },
   }
 }

@@ -119,6 +119,21 @@ test "a cut may be at either end of a gap, and a gap in the span stays unknown" 
   expect is_clear(lost().between(1s, 2s), north())
 }
 
+test "a part that waits is parked before its start, but only if that's cut" {
+  track = visitor(east().samples)
+  expect track.between(2s, 7s, waits: true)
+    == robot([Sample(2s, -3, 0), Sample(7s, 2, 0)], after: :absent)
+  expect track.between(0s, 20s, waits: true) == track
+  expect east().between(0s, 20s, waits: false) == east()
+  expect east().between(5s, 20s, waits: true) == robot([Sample(5s, 0, 0), Sample(10s, 5, 0)])
+  expect east().between(20s, 30s, waits: true) == robot([Sample(20s, 5, 0)])
+}
+
+test "a part can't wait inside a gap" {
+  track = robot([Sample(0s, 0, 0), Sample(10s, 1, 0), Sample(11s, 1, 0)], max_gap: 1s)
+  expect track.between(5s, 11s, waits: true) fails :in_gap(0s, 10s)
+}
+
 test "each failure to cut explains itself" {
   expect "{CutError.backward}" == "the span's start is after its end"
   expect "{CutError.absent}" == "the thing is absent for the whole span"

@@ -1,6 +1,8 @@
 // Cuts tracks at the present, and asks how long a robot should wait.
 
-import nearmiss { Block, Chart, Sample, Track, Window, chart_delays, first_clear_delay }
+import nearmiss {
+  Approach, Block, Chart, Sample, Track, Window, chart_delays, compare, first_clear_delay,
+}
 
 fn robot(take samples: List<Sample>) -> Track {
   Track.new(samples, 0.5, max_gap: none, before: :parked, after: :parked)
@@ -29,4 +31,24 @@ test "a robot that waits has to leave before another reaches its cut" {
       windows: [window(0s, 3.585786s)],
       blocks: [too_close(3.585787s, 20s, has_no_end: true)],
     }
+}
+
+test "a part that doesn't wait can't be hit before it starts" {
+  ahead = east().between(5s, 20s)
+  expect first_clear_delay(ahead, [north().delayed(1s).between(5s, 20s)], [0s, 1s, 2s, 3s]) == 3s
+  expect chart_delays(ahead, [north().delayed(5s)], 0s, 20s) == Chart {
+    windows: [window(0s, 3.585786s), window(6.000001s, 20s)],
+    blocks: [too_close(3.585787s, 6s)],
+  }
+}
+
+test "a part that waits is hit in the past too, unless the other track is cut at the same start" {
+  (other, start, closest) = each(
+    (north(), 4.133974s, Approach { time: 5s, distance: 0.5 }),
+    (north().between(5.5s, 20s), 5.5s, Approach { time: 5.5s, distance: 0.707107 }),
+  )
+
+  report = compare(east().between(5.5s, 20s, waits: true), other)
+  expect report.encounters.map(one => (one.start, one.end)) == [(start, 5.707107s)]
+  expect report.closest == closest
 }

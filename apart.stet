@@ -26,7 +26,7 @@ internal fn are_far_apart(ours: [Sample], theirs: [Sample], reach: Int) -> Bool 
     }
   }
 
-  direction = guess_direction(ours, theirs)
+  direction = guess_direction(chord(ours), chord(theirs))
   Direction { x, y, z } = direction
   if x * x + y * y + z * z > unit * unit { return false }
 
@@ -60,24 +60,38 @@ fn Direction.height(self, sample: Sample) -> i128 {
   i128(@x) * sample.x.units + i128(@y) * sample.y.units + i128(@z) * sample.z.units
 }
 
-// Takes each path as a straight line, and points from theirs to ours at about where they're
-// nearest.
-fn guess_direction(ours: [Sample], theirs: [Sample]) -> Direction {
-  require not ours.is_empty(), not theirs.is_empty()
+fn chord(path: [Sample]) -> Leg {
+  require not path.is_empty()
 
-  our_move = Vector.between(ours[0], ours[ours.size - 1])
-  their_move = Vector.between(theirs[0], theirs[theirs.size - 1])
-  our_start = Vector.between(theirs[0], ours[0])
-  there = their_move.nearest_to(our_start.plus(our_move.times(0.5)))
-  here = our_start.plus(our_move.nearest_to(there.plus(our_start.times(-1.0))))
+  Leg { from: path[0], to: path[path.size - 1] }
+}
 
-  offset = here.plus(there.times(-1.0))
+// Points from their leg to ours, where the two are nearest.
+fn guess_direction(ours: Leg, theirs: Leg) -> Direction {
+  offset = least_offset(ours, theirs)
   Vector { x, y, z } = offset.times(F64(unit - 1) / offset.dot(offset).sqrt())
   Direction {
     x: x.to_int_clamped(-unit, unit),
     y: y.to_int_clamped(-unit, unit),
     z: z.to_int_clamped(-unit, unit),
   }
+}
+
+fn least_offset(ours: Leg, theirs: Leg) -> Vector {
+  our_move = Vector.between(ours.from, ours.to)
+  their_move = Vector.between(theirs.from, theirs.to)
+  our_start = Vector.between(theirs.from, ours.from)
+
+  // This is how far along our leg the two whole lines are nearest. If they're parallel, any will
+  // do.
+  (both, their_square) = (our_move.dot(their_move), their_move.dot(their_move))
+  skew = our_move.dot(our_move) * their_square - both * both
+  lead = both * their_move.dot(our_start) - their_square * our_move.dot(our_start)
+  share = if skew > 0.0 { (lead / skew).clamp(0.0, 1.0) } else { 0.5 }
+
+  there = their_move.nearest_to(our_start.plus(our_move.times(share)))
+  here = our_start.plus(our_move.nearest_to(there.plus(our_start.times(-1.0))))
+  here.plus(there.times(-1.0))
 }
 
 data Vector { x: F64, y: F64, z: F64 }

@@ -23,3 +23,9 @@ test "things that stand still, or have no direction between them, are judged too
   expect not are_far_apart([Sample(0s, 0, 0)], [Sample(0s, 0, 0)], 0)
   expect not are_far_apart(line(-5, 0, 5, 0), line(0, -5, 0, 5), 0)
 }
+
+test "legs that cross at different heights are far apart, wherever they cross" {
+  above = [Sample(0s, 0, -10, 1.000001), Sample(1s, 900, 80, 1.000001)]
+  expect are_far_apart(above, line(0, 0, 1000, 0), 1_000_000)
+  expect not are_far_apart(above, line(0, 0, 1000, 0), 1_000_001)
+}

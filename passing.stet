@@ -19,21 +19,25 @@ type FarTick = Int where -far <= it <= far
 // A leg, and the time in which it gives a known position. That includes both ends.
 internal data Piece { leg: Leg, start: FarTick, end: FarTick } where start <= end
 
-// Of a gap, only the first instant is known, since its last belongs to the next piece.
 internal fn piece(track: Track, number: Size) -> Piece {
   require number <= track.samples.size
 
-  leg = track.leg(number)
-  start = if number == 0 and track.before == :parked { -far } else { leg.from.time.micros() }
-  end = if number == track.samples.size and track.after == :parked {
-    far
-  } else if track.is_gap(leg) {
-    leg.from.time.micros()
-  } else {
-    leg.to.time.micros()
+  leg = known_leg(track, number)
+  is_waiting = number == 0 and track.before == :parked
+  is_finished = number == track.samples.size and track.after == :parked
+  Piece {
+    leg,
+    start: if is_waiting { -far } else { leg.from.time.micros() },
+    end: if is_finished { far } else { leg.to.time.micros() },
   }
+}
 
-  Piece { leg, start, end }
+// Of a gap, only the first sample is known, since its last belongs to the next leg.
+internal fn known_leg(track: Track, number: Size) -> Leg {
+  require number <= track.samples.size
+
+  leg = track.leg(number)
+  if track.is_gap(leg) { Leg { from: leg.from, to: leg.from } } else { leg }
 }
 
 // The first piece is the one that's delayed. They meet if they come within `reach`.

@@ -21,11 +21,16 @@ test "a piece covers the time in which its leg is known" {
     (north(), 1, 0, 10_000_000),
     (north(), 2, 10_000_000, far),
     (lost, 0, 1, 1),
-    (lost, 1, 1, 1),
     (lost, 2, 9, 9),
   )
 
   expect piece(track, number) == Piece { leg: track.leg(number), start, end }
+}
+
+test "a gap's piece is just its first sample" {
+  lost = drive(Sample(1us, 0, 0), Sample(9us, 5, 0), max_gap: 7us)
+  expect piece(lost, 1)
+    == Piece { leg: Leg { from: Sample(1us, 0, 0), to: Sample(1us, 0, 0) }, start: 1, end: 1 }
 }
 
 test "crossing legs meet at the delays within √2 seconds, if those are asked about" {

@@ -10,10 +10,10 @@ import ./separation { along, place_on, scaled_square }
 import ./tracks { Leg, Sample }
 
 // The length of a Direction, or a little more.
-const unit = 1 << 30
+internal const unit = 1 << 30
 
 type Component = Int where -unit <= it <= unit
-data Direction { x: Component, y: Component, z: Component }
+internal data Direction { x: Component, y: Component, z: Component }
 
 // If this returns true, all of one path is more than `reach` from all of the other.
 internal fn are_far_apart(ours: [Sample], theirs: [Sample], reach: Int) -> Bool {
@@ -27,8 +27,7 @@ internal fn are_far_apart(ours: [Sample], theirs: [Sample], reach: Int) -> Bool 
   }
 
   direction = guess_direction(chord(ours), chord(theirs))
-  Direction { x, y, z } = direction
-  if x * x + y * y + z * z > unit * unit { return false }
+  if not direction.is_short() { return false }
 
   var lowest = direction.height(ours[0]), highest = direction.height(theirs[0])
   for index, sample in ours {
@@ -56,6 +55,10 @@ internal fn are_far_apart(ours: [Sample], theirs: [Sample], reach: Int) -> Bool 
   lowest - highest > i128(reach) * unit
 }
 
+internal fn Direction.is_short(self) -> Bool { @x * @x + @y * @y + @z * @z <= unit * unit }
+internal fn Direction.reversed(self) -> Direction { Direction { x: -@x, y: -@y, z: -@z } }
+internal fn Direction.lowest(self, leg: Leg) -> i128 { min(@height(leg.from), @height(leg.to)) }
+
 fn Direction.height(self, sample: Sample) -> i128 {
   i128(@x) * sample.x.units + i128(@y) * sample.y.units + i128(@z) * sample.z.units
 }
@@ -67,15 +70,17 @@ fn chord(path: [Sample]) -> Leg {
 }
 
 // Points from their leg to ours, where the two are nearest.
-fn guess_direction(ours: Leg, theirs: Leg) -> Direction {
+internal fn guess_direction(ours: Leg, theirs: Leg) -> Direction {
   offset = least_offset(ours, theirs)
-  Vector { x, y, z } = offset.times(F64(unit - 1) / offset.dot(offset).sqrt())
+  Vector { x, y, z } = offset.times(F64(unit - 1) / offset.length())
   Direction {
     x: x.to_int_clamped(-unit, unit),
     y: y.to_int_clamped(-unit, unit),
     z: z.to_int_clamped(-unit, unit),
   }
 }
+
+internal fn guess_distance(ours: Leg, theirs: Leg) -> F64 { least_offset(ours, theirs).length() }
 
 fn least_offset(ours: Leg, theirs: Leg) -> Vector {
   our_move = Vector.between(ours.from, ours.to)
@@ -110,6 +115,7 @@ fn Vector.plus(self, other: Vector) -> Vector {
 
 fn Vector.times(self, n: F64) -> Vector { Vector { x: @x * n, y: @y * n, z: @z * n } }
 fn Vector.dot(self, other: Vector) -> F64 { @x * other.x + @y * other.y + @z * other.z }
+fn Vector.length(self) -> F64 { @dot(self).sqrt() }
 
 // Returns the point from the origin to this one that's nearest to `point`.
 fn Vector.nearest_to(self, point: Vector) -> Vector {

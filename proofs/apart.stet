@@ -59,8 +59,6 @@ proof fn heights_keep_apart(
   }
 }
 
-spec fn Direction.is_short(self) -> Bool { @x * @x + @y * @y + @z * @z <= unit * unit }
-
 proof fn places_are_apart(
   direction: Direction,
   p: Place,

@@ -1,0 +1,110 @@
+// A slower way to show that two paths never come near each other, for when no one direction
+// separates them, as when one goes round the other.
+//
+// It groups legs by where they are, and not by when, so that a place is dealt with once, however
+// often it's visited. As in apart.stet, a bad guess only costs time.
+
+import ./apart { Direction, guess_direction, guess_distance, unit }
+import ./passing { known_leg }
+import ./tracks { Leg, Track }
+
+// A guess looks at this many legs, and one in 32 of the rest. It only affects speed.
+const fewest_tries = 16
+
+// A step takes about as long as looking at this many legs, on top of its own.
+const step_cost = 100.0
+
+// Ordinary routes are split some tens of times. Giving up after this many keeps the stack small.
+const most_splits = 100
+
+// Some of a track's legs, by number.
+internal type Route { track: read Track, numbers: List<Size> }
+  claim every number in @numbers { number <= @track.samples.size }
+
+// Both ends are included.
+internal fn Route.new(track: Track, first: Size, last: Size) -> Route {
+  require first <= last <= track.samples.size
+
+  Route { track, numbers: List.filled_by(last - first + 1, index => first + index) }
+}
+
+// If this returns true, all of one route is more than `reach` from all of the other. It takes the
+// legs that it looks at off `allowance`, and gives up if that runs out.
+// allow(deep-input): `splits_left` limits the depth.
+internal fn never_come_near(
+  ours: Route,
+  theirs: Route,
+  reach: Int,
+  edit allowance: F64,
+  splits_left: Size = most_splits,
+) -> Bool {
+  require reach >= 0
+  decreases splits_left
+
+  if ours.numbers.is_empty() or theirs.numbers.is_empty() { return true }
+
+  allowance -= F64(ours.numbers.size + theirs.numbers.size) + step_cost
+  if allowance < 0.0 or splits_left == 0 { return false }
+
+  // The direction between two legs that are close is likely to separate their neighbours too.
+  first = ours.nearest_to(theirs.nearest_to(ours.leg(ours.numbers.size / 2)))
+  second = theirs.nearest_to(first)
+  up = guess_direction(first, second)
+  down = up.reversed()
+  clearance = i128(reach) * unit
+  if not up.is_short() or up.lowest(first) + down.lowest(second) <= clearance { return false }
+
+  // Our route would be clear if it were raised by more than this.
+  (our_lowest, their_lowest) = (ours.lowest(up), theirs.lowest(down))
+  overlap = clearance - our_lowest - their_lowest
+  if overlap < 0 { return true }
+
+  // The two backs are far apart. At least one of those two legs isn't in a front, and a lowest leg
+  // isn't in a back, so each of the other pairs is smaller than this one.
+  (our_front, our_back) = ours.split(up, our_lowest + overlap / 2, our_lowest + overlap)
+  (their_front, their_back) = theirs.split(down, their_lowest + overlap / 2, their_lowest + overlap)
+  never_come_near(our_front, their_front, reach, edit allowance, splits_left - 1)
+    and never_come_near(our_front, their_back, reach, edit allowance, splits_left - 1)
+    and never_come_near(our_back, their_front, reach, edit allowance, splits_left - 1)
+}
+
+fn Route.leg(self, index: Size) -> Leg {
+  require index < @numbers.size
+
+  known_leg(@track, @numbers[index])
+}
+
+// Returns the nearest of some evenly spaced legs.
+fn Route.nearest_to(self, target: Leg) -> Leg {
+  require not @numbers.is_empty()
+
+  var nearest = @leg(0), least = F64.infinity()
+  for index in 0..@numbers.size by 1 + @numbers.size / (fewest_tries + @numbers.size / 32) {
+    distance = guess_distance(@leg(index), target)
+    if distance < least { (nearest, least) = (@leg(index), distance) }
+  }
+
+  nearest
+}
+
+fn Route.lowest(self, direction: Direction) -> i128 {
+  require not @numbers.is_empty()
+
+  var lowest = direction.lowest(@leg(0))
+  for number in @numbers {
+    lowest = min(lowest, direction.lowest(known_leg(@track, number)))
+  }
+
+  lowest
+}
+
+// Returns the legs that come down as far as `middle`, and the others that come as far as `top`.
+fn Route.split(self, direction: Direction, middle: i128, top: i128) -> (Route, Route) {
+  var front = List<Size>(), back = List<Size>()
+  for number in @numbers {
+    height = direction.lowest(known_leg(@track, number))
+    if height <= middle { front.push(number) } else if height <= top { back.push(number) }
+  }
+
+  (Route { track: @track, numbers: front }, Route { track: @track, numbers: back })
+}

@@ -176,3 +176,19 @@ test "long routes are marked quickly, whether or not there's a later opening" {
   chart = chart_delays(shuttle(100_011, true), [shuttle(samples, false)], 0s, 0s)
   expect chart.blocks == [Block { ..too_close(0, 0s, 0s), has_no_end }]
 }
+
+// These are long enough for the search to group their legs by place.
+test "one touch in hundreds of laps round a machine is found, wherever it is" (lap: u8) {
+  corners: [(Coordinate, Coordinate)] = [(9, 0), (0, 9), (-9, 0), (0, -9)]
+  var samples = List.filled_by(1030, i => Sample(i * 1s, corners[i % 4].0, corners[i % 4].1))
+  visit = 4 * Int(lap) + 1
+  samples[visit] = Sample(visit * 1s, 1, 0)
+  samples[visit + 1] = Sample((visit + 1) * 1s, 9, 0)
+  cart = robot(samples, before: :absent, after: :absent)
+  machine = robot(List.filled_by(1000, i => Sample(i * 1s, 0, 0)), before: :absent, after: :absent)
+
+  // The cart drives straight up to the machine and back, so they touch for one instant.
+  touch = visit * 1s
+  expect chart_delays(cart, [machine], -1h, 1h).blocks == [too_close(0, -touch, 999s - touch)]
+  expect chart_delays(machine, [cart], -1h, 1h).blocks == [too_close(0, touch - 999s, touch)]
+}

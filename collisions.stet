@@ -14,7 +14,7 @@ import ./meaning {
   Instant, is_in_gap, is_present, place_at, reached, square, squared_between, tick_of,
   would_be_too_close, would_be_too_close_at,
 }
-import ./passing { Passing, piece }
+import ./passing { Passing, known_leg, piece }
 import ./proofs/stretches { is_same_place, leg_gives_place, same_distance }
 import ./proofs/waiting { among_samples }
 import ./routes { Route, never_come_near }
@@ -137,6 +137,7 @@ fn are_found_apart(
   expected: F64,
 ) -> Bool {
   require ours.last <= track.samples.size, theirs.last <= other.samples.size
+  claim if result { sections_stay_apart(track, ours, other, theirs) }
 
   // It seldom succeeds without looking at each leg twice.
   allowance = expected / route_leg_work
@@ -191,5 +192,15 @@ spec fn sections_meet(
 ) -> Bool {
   any i in ours.first..=ours.last {
     any j in theirs.first..=theirs.last { legs_meet(track, i, other, j, delay) }
+  }
+}
+
+spec fn sections_stay_apart(track: Track, ours: Section, other: Track, theirs: Section) -> Bool {
+  require ours.last <= track.samples.size, theirs.last <= other.samples.size
+
+  every i in ours.first..=ours.last {
+    every j in theirs.first..=theirs.last {
+      stay_apart(known_leg(track, i), known_leg(other, j), reach(track, other))
+    }
   }
 }

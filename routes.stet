@@ -4,7 +4,9 @@
 // It groups legs by where they are, and not by when, so that a place is dealt with once, however
 // often it's visited. As in apart.stet, a bad guess only costs time.
 
-import ./apart { Direction, guess_direction, guess_distance, unit }
+part proofs/routes
+
+import ./apart { Direction, guess_direction, guess_distance, legs_keep_apart, stay_apart, unit }
 import ./passing { known_leg }
 import ./tracks { Leg, Track }
 
@@ -18,12 +20,13 @@ const step_cost = 100.0
 const most_splits = 100
 
 // Some of a track's legs, by number.
-internal type Route { track: read Track, numbers: List<Size> }
+internal type Route { pub readonly track: read Track, pub readonly numbers: List<Size> }
   claim every number in @numbers { number <= @track.samples.size }
 
 // Both ends are included.
 internal fn Route.new(track: Track, first: Size, last: Size) -> Route {
   require first <= last <= track.samples.size
+  claim result.track == track and every number in first..=last { result.numbers.has(number) }
 
   Route { track, numbers: List.filled_by(last - first + 1, index => first + index) }
 }
@@ -39,6 +42,7 @@ internal fn never_come_near(
   splits_left: Size = most_splits,
 ) -> Bool {
   require reach >= 0
+  claim if result { routes_stay_apart(ours, theirs, reach) }
   decreases splits_left
 
   if ours.numbers.is_empty() or theirs.numbers.is_empty() { return true }
@@ -57,6 +61,7 @@ internal fn never_come_near(
   // Our route would be clear if it were raised by more than this.
   (our_lowest, their_lowest) = (ours.lowest(up), theirs.lowest(down))
   overlap = clearance - our_lowest - their_lowest
+  proof heights_keep_routes_apart(ours, theirs, up, reach)
   if overlap < 0 { return true }
 
   // The two backs are far apart. At least one of those two legs isn't in a front, and a lowest leg
@@ -87,24 +92,49 @@ fn Route.nearest_to(self, target: Leg) -> Leg {
   nearest
 }
 
+fn Route.height(self, direction: Direction, number: Size) -> i128 {
+  require number <= @track.samples.size
+
+  direction.lowest(known_leg(@track, number))
+}
+
 fn Route.lowest(self, direction: Direction) -> i128 {
   require not @numbers.is_empty()
+  claim every number in @numbers { result <= @height(direction, number) }
+  claim -(1 << 100) <= result <= 1 << 100
 
-  var lowest = direction.lowest(@leg(0))
-  for number in @numbers {
-    lowest = min(lowest, direction.lowest(known_leg(@track, number)))
-  }
-
+  var lowest = @height(direction, @numbers[0])
+  for number in @numbers { lowest = min(lowest, @height(direction, number)) }
   lowest
 }
 
 // Returns the legs that come down as far as `middle`, and the others that come as far as `top`.
 fn Route.split(self, direction: Direction, middle: i128, top: i128) -> (Route, Route) {
+  claim result.0.track == @track and result.1.track == @track
+  claim every number in @numbers {
+    height = @height(direction, number)
+    if height <= middle {
+      result.0.numbers.has(number)
+    } else {
+      height > top or result.1.numbers.has(number)
+    }
+  }
+
   var front = List<Size>(), back = List<Size>()
   for number in @numbers {
-    height = direction.lowest(known_leg(@track, number))
+    height = @height(direction, number)
     if height <= middle { front.push(number) } else if height <= top { back.push(number) }
   }
 
   (Route { track: @track, numbers: front }, Route { track: @track, numbers: back })
+}
+
+// The claims above are written in terms of this definition.
+
+internal spec fn routes_stay_apart(ours: Route, theirs: Route, reach: Int) -> Bool {
+  every i in ours.numbers {
+    every j in theirs.numbers {
+      stay_apart(known_leg(ours.track, i), known_leg(theirs.track, j), reach)
+    }
+  }
 }

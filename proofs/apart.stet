@@ -59,6 +59,13 @@ proof fn heights_keep_apart(
   }
 }
 
+internal proof fn legs_keep_apart(up: Direction, first: Leg, second: Leg, reach: Int) {
+  require up.is_short(), reach >= 0, up.lowest(first) + up.reversed().lowest(second) > reach * unit
+  claim stay_apart(first, second, reach)
+
+  heights_keep_apart(up, first, up.lowest(first), second, -up.reversed().lowest(second), reach)
+}
+
 proof fn places_are_apart(
   direction: Direction,
   p: Place,
@@ -103,4 +110,10 @@ proof fn height_is_at_most_length(direction: Direction, place: Place) {
   scaled_square(y * place.z - z * place.y, 1)
   scaled_square(z * place.x - x * place.z, 1)
   prove height * height <= (x * x + y * y + z * z) * squared
+  scaling_keeps_order(x * x + y * y + z * z, unit * unit, squared)
+}
+
+proof fn scaling_keeps_order(low: Int, high: Int, scale: Int) {
+  require low <= high, scale >= 0
+  claim low * scale <= high * scale
 }

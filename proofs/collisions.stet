@@ -118,6 +118,7 @@ spec fn is_possible(
 
   piece(other, theirs.first).start - piece(track, ours.last).end <= delay
     and delay <= piece(other, theirs.last).end - piece(track, ours.first).start
+    and not sections_stay_apart(track, ours, other, theirs)
     and any first: Leg {
       any second: Leg {
         is_among(first, samples_in(track, ours))

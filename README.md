@@ -196,11 +196,23 @@ The range, each window and each block include both their ends, and may be a sing
 - **Speed** doesn't depend on the microseconds in the range, so a year is fine. A trip of 1,000
   samples against 40 like it, over 15 minutes of delays, takes about 0.2 s on a grid of aisles. It
   takes 2 to 4 s if all 40 graze it from end to end, or lap the same small circle.
-  - Each other track costs about n log n, for the n samples of the two tracks.
+  - Each other track costs about n log n, for the n samples of the two tracks. That's all for routes
+    that never come near each other, even if one goes round the other, or over it, again and again.
+    A day of those at 10 samples a second takes from 0.1 s to a second or two.
+  - Three kinds of route that never come near are still slow. A narrower range helps with each:
+    - Thousands of different long legs that weave closely between the other route's in three
+      dimensions can cost up to the product of the two tracks' samples. With legs of 2 km on two
+      twisted surfaces a few metres apart, 20,000 samples each take about 12 s.
+    - A route that curves tightly round the other, and only just misses it, costs more the closer
+      it is. A day of circling a machine at 10 samples a second takes about 1.5 s if they miss by
+      1 mm, and 9 s if they miss by 0.1 mm.
+    - Legs that miss by less than a few billionths of their length, or of the two radii, may cost
+      as much as if they passed near each other.
   - Each pair of legs (the moves between samples) costs up to some tens of microseconds more, if
     they pass near each other and overlap in time at a delay in the range that isn't ruled out yet.
     At worst that's every pair, so the product of the two tracks' samples. Long routes that cross
-    again and again come nearest to that, and a narrower range then helps.
+    again and again come nearest to that, and a narrower range then helps. Long routes that wind
+    round each other, and come near just once, can take a few seconds too.
   - A track that gives hundreds of thousands of blocks also costs their number squared.
   - A block that reaches `latest` may be followed beyond it, to decide its mark. That can cost as
     much as charting twice the way to its real end, or until the other track has finished.
@@ -316,15 +328,17 @@ always get an encounter marked `has_no_end`, and two that had always been too cl
 
 **Each call in the table ends, and doesn't panic, if its radii and coordinates are in range.** That
 doesn't cover running out of memory or stack. Only Stet's `big` library and a chart's search are
-recursive, and the search goes one call deeper each time that it halves a track. All the proofs rely
-on the claims of `big` and of std.
+recursive. The search goes one call deeper each time that it halves a track, and at most 100 more to
+group legs by place. All the proofs rely on the claims of `big` and of std.
 
 ## What's only tested
 Examples check how `Sample.from_floats` rounds and what it refuses, which error a call fails with,
 and the errors' messages. Speed isn't proved. A script checks the answers for tracks of a million
 samples, and prints how long they take. Another fails if `compare`, `is_clear` or
 `first_clear_delay` is slowed by samples that overlap nothing. A third times charts of 40 robots on
-seven kinds of floor. A fourth fails if a cut is slowed by the samples outside its span.
+seven kinds of floor. A fourth fails if a cut is slowed by the samples outside its span. Two more
+fail if a chart is slow for long routes that never come near each other: four fixed ones, and random
+ones in nine shapes.
 
 The proofs can't show that meaning.stet says the right thing, so whole reports, delays and charts
 are also compared with two slow models, on random tracks with gaps. One visits every microsecond of

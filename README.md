@@ -126,8 +126,8 @@ the closest is 0.707107 at 5.5s
 ```
 
 - **A cut** is a `start` after the track's first sample, or an `end` before its last. The part has
-  one sample at that time, and is absent beyond it, so it can't be hit there. A cut while the thing
-  is parked gets a sample where it stands.
+  one sample at that time, and is absent beyond it, so it can't be hit there. So a clear answer
+  tells you nothing beyond a cut end. A cut while the thing is parked gets a sample where it stands.
 - **Waiting.** With `waits: true`, the part is parked before a cut start instead of absent, and is
   otherwise the same. Say so for a robot that you're going to delay, as in "Replanning from the
   present" below. A start that isn't cut stays as it is, whatever you say.
@@ -236,26 +236,39 @@ fn ahead(whole: Track, now: Duration, waits: Bool = false) -> Track {
 
 fn main() {
   east = robot([Sample(0s, -5, 0), Sample(10s, 5, 0)])
-  north = robot([Sample(1s, 0, -5), Sample(11s, 0, 5)])
+
+  // This one crosses east's route at 6s, and comes back to park on the crossing at 16s.
+  north = robot([Sample(1s, 0, -5), Sample(11s, 0, 5), Sample(16s, 0, 0)])
 
   // At 2s, east is short of the crossing. At 5s, it's standing on it.
   for now in [2s, 5s] {
     ours = ahead(east, now, waits: true)
+
+    // The others are cut at the same start, and keep their ends. If north were cut to the next few
+    // seconds, it would vanish there, and the longer delays would look clear.
     others = [ahead(north, now)]
-    match first_clear_delay(ours, others, [0s, 1s, 2s, 3s]) {
-      some(delay) => Console.print("at {now}, wait for {delay}")
-      none => Console.print("at {now}, none of those delays helps")
+    for candidates in [[0s, 3s], [0s, 11s]] {
+      match first_clear_delay(ours, others, candidates) {
+        some(delay) => Console.print("at {now}, of {candidates}, wait for {delay}")
+        none => Console.print("at {now}, of {candidates}, none is clear")
+      }
     }
   }
 }
 ```
 ```text
-at 2s, wait for 3s
-at 5s, none of those delays helps
+at 2s, of [0s, 3s], wait for 3s
+at 2s, of [0s, 11s], none is clear
+at 5s, of [0s, 3s], none is clear
+at 5s, of [0s, 11s], none is clear
 ```
 
 - **Cut the others at the same start,** without `waits`. A waiting part stands at its cut at all
   earlier times, so a whole track that passed that place in the past would seem to hit it.
+- **Keep the others' ends when you look for a delay.** A clear answer tells you nothing beyond
+  another track's cut end, and a delay can move the robot's trip past it. If `north` were cut from
+  2s to 12s above, 11s would be offered, which is a hit dead centre at 16s. Keep the robot's own end
+  too, or the rest of its trip isn't checked.
 - **Park the robot's own track at its start.** Until `now` is after its first sample there's no cut,
   so `waits` does nothing, and a track that's absent there is still absent while it waits.
 - **If another track's cut fails,** leave that track out only if the failure is `:absent`, which

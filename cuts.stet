@@ -25,6 +25,7 @@ pub CutError is Shown {
 //
 // If it `waits`, the part is parked before a cut start instead, so it stands there at all earlier
 // times. Say so for a robot that's to be delayed, or it may be told to wait where it will be hit.
+// Keep the other tracks' ends then, since a clear answer says nothing about the time beyond a cut.
 pub fn Track.between(self, start: Duration, end: Duration, waits: Bool = false) -> Track
     fails CutError {
   spec from = start.micros()

@@ -52,3 +52,10 @@ test "a part that waits is hit in the past too, unless the other track is cut at
   expect report.encounters.map(one => (one.start, one.end)) == [(start, 5.707107s)]
   expect report.closest == closest
 }
+
+test "a delay is only checked as far as the other track's cut end" {
+  parks = robot(east().samples + [Sample(15s, 0, 0)])
+  expect compare(north().delayed(10s), parks).closest == Approach { time: 15s, distance: 0 }
+  expect first_clear_delay(north(), [parks.between(0s, 12s)], [0s, 10s]) == 10s
+  expect first_clear_delay(north(), [parks.between(1s, 20s)], [0s, 10s]) is none
+}

@@ -188,9 +188,16 @@ The range, each window and each block include both their ends, and may be a sing
   `first`, then by `other`, then too close before unknown. The others aren't checked against each
   other.
 - **Waiting won't help** if a block is marked `has_no_end`. It reaches `latest`, and the same track
-  rules out every later delay too, however large, for the same reason. So find another route or
-  parking place. Its `last` is still `latest`. An unmarked block doesn't promise a later window,
-  since another block may begin before it ends.
+  rules out every later delay too, however large, for the same reason. Its `last` is still `latest`.
+  An unmarked block doesn't promise a later window, since another block may begin before it ends.
+  What to do about a marked block depends on its reason:
+  - If it's `:too_close`, find another route or parking place.
+  - If it's `:unknown`, no route would help. A robot that's parked at its start is present at all
+    earlier times, and the other thing could have been anywhere during a gap. So one missed sample
+    rules out every delay, however long ago or far away it was. If the gap is in the past, cut the
+    other track after it, as in `other.between(now, end)`, which clears the block. If it's still
+    ahead, it needs more samples. The same goes for a gap in the robot's own track, when the other
+    is parked at its end. `compare` lists the gaps as its `unknown` spans.
 - **It fails** with `BackwardRange` if `earliest` is after `latest`, and with the `TrackError` that
   `delayed` gives if either would move a sample out of range. It fails for nothing else.
 - **Speed** doesn't depend on the microseconds in the range, so a year is fine. A trip of 1,000

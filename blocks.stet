@@ -23,7 +23,8 @@ pub data Block {
   other: Size,
   reason: Reason,
   // Waiting won't help. The block reaches the end of the range, which is all that `last` says, and
-  // this track rules out every later delay too, for the same reason.
+  // this track rules out every later delay too, for the same reason. If that's `unknown`, another
+  // route won't help either, but cutting the other track after an old gap does.
   has_no_end: Bool = false,
 }
 

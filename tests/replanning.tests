@@ -59,3 +59,15 @@ test "a delay is only checked as far as the other track's cut end" {
   expect first_clear_delay(north(), [parks.between(0s, 12s)], [0s, 10s]) == 10s
   expect first_clear_delay(north(), [parks.between(1s, 20s)], [0s, 10s]) is none
 }
+
+test "an old, distant gap rules out every delay for a parked robot, until it's cut off" {
+  samples = [-3600s, -3598s, -3597s].map(time => Sample(time, 1000, 0))
+  other = Track.new(samples, 0.5, max_gap: 1s, before: :parked, after: :parked)
+  expect chart_delays(north(), [other], 0s, 1h) == Chart {
+    windows: [],
+    blocks: [Block { first: 0s, last: 1h, other: 0, reason: :unknown, has_no_end: true }],
+  }
+
+  expect chart_delays(north(), [other.between(0s, 1h)], 0s, 1h)
+    == Chart { windows: [window(0s, 1h)], blocks: [] }
+}

@@ -20,7 +20,8 @@ None.
     no other.
 11. I'm told that waiting won't help only when the track named rules out every later delay.
 12. When a track is cut down to a span, every sample in the span is in the part, unchanged.
-13. During the span, the part is where the track is, to within half a millionth on each axis.
+13. During the span, the part is where the track that it was cut from is, to within half a millionth
+    on each axis.
 14. A span that holds all the samples gives back the same track.
 15. A part that waits differs from one that doesn't only by being parked before a cut start.
 

@@ -138,6 +138,10 @@ the closest is 0.707107 at 5.5s
   the nearest sample, the part may be up to half a millionth from the track on each axis. Other
   calls go by the part's own samples, so their answers can differ there: two things that only just
   touch may only just miss, or the reverse. A cut at a sample rounds nothing.
+- **Cut from the whole track each time.** The half millionth is for one cut. If you cut a part
+  again, its rounded sample is taken as exact, and the errors add up. Cutting the last part of
+  (0s, 0, 0), (600s, 60.015, 0) every 10 ms leaves it at x = 0.2 by 2s, where the track is at
+  0.20005.
 - **It fails** with a `CutError`, for the first of these that applies:
   - `:backward`, if `start` is after `end`.
   - `:absent`, if the thing is absent for the whole span.
@@ -341,7 +345,8 @@ always get an encounter marked `has_no_end`, and two that had always been too cl
 - At every instant of the span, it's where the track is, to within half a millionth on each axis.
   It's present just when the track is, and in a gap just when the track is. So time in the span
   that's unknown against another track is still reported as unknown, and never counts as clear.
-  The same isn't true of encounters: rounding at a cut can lose a bare touch, or add one.
+  The same isn't true of encounters: rounding at a cut can lose a bare touch, or add one. All of
+  this is about one cut, so a part of a part is only that near the part that it was cut from.
 - A span that holds all the samples gives back the same track.
 - The call fails exactly when the span is backward, the thing is absent for all of it, or a cut is
   inside a gap.

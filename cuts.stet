@@ -21,7 +21,8 @@ pub CutError is Shown {
 // Returns the part of the track from `start` to `end`, both included. A start after the first
 // sample is a cut, and so is an end before the last. The part has a sample at a cut, rounded to the
 // nearest millionth, and is absent beyond it. An end that isn't cut stays as it is. It fails if the
-// span is backward, the thing is absent for all of it, or a cut is inside a gap.
+// span is backward, the thing is absent for all of it, or a cut is inside a gap. Rounding adds
+// up if a part is cut again, so cut from the whole track each time.
 //
 // If it `waits`, the part is parked before a cut start instead, so it stands there at all earlier
 // times. Say so for a robot that's to be delayed, or it may be told to wait where it will be hit.

@@ -66,6 +66,14 @@ test "a new sample is rounded to the nearest millionth, and a tie goes to the ev
     == visitor([Sample(1s, -0.000002, 0, 0.000002)])
 }
 
+test "rounding adds up if a part is cut again, but not if each cut is from the whole track" {
+  whole = robot([Sample(0s, 0, 0), Sample(600s, 60.015, 0)])
+  var part = whole
+  for step in 1..=200 { part = part.between(step * 10ms, 600s) }
+  expect part.samples[0] == Sample(2s, 0.2, 0)
+  expect whole.between(2s, 600s).samples[0] == Sample(2s, 0.20005, 0)
+}
+
 test "a cut while the thing is parked gets a sample where it stands, and is never in a gap" {
   expect east().between(20s, 30s) == robot([Sample(20s, 5, 0)], before: :absent)
   expect east().between(-30s, -20s) == robot([Sample(-20s, -5, 0)], after: :absent)

@@ -209,7 +209,7 @@ The range, each window and each block include both their ends, and may be a sing
   takes 2 to 4 s if all 40 graze it from end to end, or lap the same small circle.
   - Each other track costs about n log n, for the n samples of the two tracks. That's all for routes
     that never come near each other, even if one goes round the other, or over it, again and again.
-    A day of those at 10 samples a second takes from 0.1 s to a second or two.
+    A day of those at 10 samples a second takes from 0.1 s to a few seconds, by their shape.
   - Three kinds of route that never come near are still slow. A narrower range helps with each:
     - Thousands of different long legs that weave closely between the other route's in three
       dimensions can cost up to the product of the two tracks' samples. With legs of 2 km on two

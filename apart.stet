@@ -87,8 +87,7 @@ fn least_offset(ours: Leg, theirs: Leg) -> Vector {
   their_move = Vector.between(theirs.from, theirs.to)
   our_start = Vector.between(theirs.from, ours.from)
 
-  // This is how far along our leg the two whole lines are nearest. If they're parallel, any will
-  // do.
+  // The two whole lines are nearest at this share of our leg. If they're parallel, any will do.
   (both, their_square) = (our_move.dot(their_move), their_move.dot(their_move))
   skew = our_move.dot(our_move) * their_square - both * both
   lead = both * their_move.dot(our_start) - their_square * our_move.dot(our_start)

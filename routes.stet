@@ -16,7 +16,7 @@ const fewest_tries = 16
 // A step takes about as long as looking at this many legs, on top of its own.
 const step_cost = 100.0
 
-// Ordinary routes are split some tens of times. Giving up after this many keeps the stack small.
+// Giving up at this depth keeps the stack small. The search then goes on halving by time.
 const most_splits = 100
 
 // Some of a track's legs, by number.

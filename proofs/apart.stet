@@ -86,6 +86,7 @@ proof fn places_are_apart(
     parts: p.parts * q.parts,
   }
 
+  // Height is linear, so the offset's is the difference between those of the two places.
   prove direction.scaled_height(offset)
     == direction.scaled_height(p) * q.parts - direction.scaled_height(q) * p.parts
   height_is_at_most_length(direction, offset)
@@ -109,6 +110,8 @@ proof fn height_is_at_most_length(direction: Direction, place: Place) {
   scaled_square(x * place.y - y * place.x, 1)
   scaled_square(y * place.z - z * place.y, 1)
   scaled_square(z * place.x - x * place.z, 1)
+
+  // That gives the inequality for the direction's own length, which is at most `unit`.
   prove height * height <= (x * x + y * y + z * z) * squared
   scaling_keeps_order(x * x + y * y + z * z, unit * unit, squared)
 }

@@ -1,38 +1,10 @@
 import nearmiss {
   BackwardRange, Block, Chart, Coordinate, Length, Presence, Sample, Track, Window, chart_delays,
 }
+import ./fixtures { distant, east, endless, north, robot, too_close, unknown, visitor, window }
 
-fn robot(
-  take samples: List<Sample>,
-  max_gap: Duration? = none,
-  before: Presence = :parked,
-  after: Presence = :parked,
-) -> Track {
-  Track.new(samples, 0.5, max_gap, before, after)
-}
-
-fn north(before: Presence = :parked, after: Presence = :parked) -> Track {
-  robot([Sample(0s, 0, -5), Sample(10s, 0, 5)], none, before, after)
-}
-
-fn east() -> Track { robot([Sample(0s, -5, 0), Sample(10s, 5, 0)]) }
-
-// It's far away, and out of touch from 2s to 12s.
-fn lost() -> Track {
-  robot([Sample(2s, 100, 0), Sample(12s, 100, 0)], max_gap: 5s)
-}
-
-fn window(first: Duration, last: Duration) -> Window { Window { first, last } }
-
-fn too_close(other: Size, first: Duration, last: Duration) -> Block {
-  Block { first, last, other, reason: :too_close }
-}
-
-fn unknown(other: Size, first: Duration, last: Duration) -> Block {
-  Block { first, last, other, reason: :unknown }
-}
-
-fn endless(block: Block) -> Block { Block { ..block, has_no_end: true } }
+// It's out of touch from 2s to 12s.
+fn one_gap() -> Track { distant([2s, 12s]) }
 
 test "a crossing has a window on each side" {
   expect chart_delays(north(), [east()], -10s, 10s) == Chart {
@@ -53,7 +25,7 @@ test "a window between two tracks can shrink to one delay, and their blocks are 
 }
 
 test "a touch at one instant blocks one delay" {
-  flash = robot([Sample(0s, 0, 1)], before: :absent, after: :absent)
+  flash = visitor([Sample(0s, 0, 1)])
   expect chart_delays(flash, [east()], 0s, 10s) == Chart {
     windows: [window(0s, 4.999999s), window(5.000001s, 10s)],
     blocks: [too_close(0, 5s, 5s)],
@@ -61,7 +33,7 @@ test "a touch at one instant blocks one delay" {
 }
 
 test "a gap blocks the delays that overlap it, however far away it is" {
-  expect chart_delays(north(:absent, :absent), [lost()], -10s, 20s) == Chart {
+  expect chart_delays(north(:absent, :absent), [one_gap()], -10s, 20s) == Chart {
     windows: [window(-10s, -8s), window(12s, 20s)],
     blocks: [unknown(0, -7.999999s, 11.999999s)],
   }
@@ -76,12 +48,12 @@ test "one track can block a delay for both reasons" {
 }
 
 test "blocks that start together are ordered by track before reason" {
-  expect chart_delays(north(:absent, :absent), [lost(), east(), east()], 0s, 20s).blocks
+  expect chart_delays(north(:absent, :absent), [one_gap(), east(), east()], 0s, 20s).blocks
     == [unknown(0, 0s, 11.999999s), too_close(1, 0s, 1.414213s), too_close(2, 0s, 1.414213s)]
 }
 
 test "a gap blocks every later delay of a track that's parked while it waits" {
-  expect chart_delays(north(:parked, :absent), [lost()], -10s, 20s)
+  expect chart_delays(north(:parked, :absent), [one_gap()], -10s, 20s)
     == Chart { windows: [window(-10s, -8s)], blocks: [endless(unknown(0, -7.999999s, 20s))] }
 }
 
@@ -111,7 +83,7 @@ test "waiting won't help if the other track drives through the waiting place" {
 
 test "one clear microsecond, long after the range, gives a block an end" {
   // The other track stands at the origin, but for one step aside that only matters if it's over 1.
-  flash = robot([Sample(0s, 0, 0)], before: :absent, after: :absent)
+  flash = visitor([Sample(0s, 0, 0)])
   (aside, has_no_end) = each<(Coordinate, Bool)>((1, true), (1.000001, false))
   other = robot([Sample(1h - 1us, 0, 0), Sample(1h, aside, 0), Sample(1h + 1us, 0, 0)])
   expect chart_delays(flash, [other], 0s, 1s).blocks
@@ -119,7 +91,7 @@ test "one clear microsecond, long after the range, gives a block an end" {
 }
 
 test "a block isn't marked if later delays are only ruled out for the other reason" {
-  flash = robot([Sample(0s, 0, 0)], before: :absent, after: :absent)
+  flash = visitor([Sample(0s, 0, 0)])
   patchy = robot([Sample(0s, 0, 0), Sample(10s, 0, 0)], max_gap: 5s)
   expect chart_delays(flash, [patchy], -1s, 0s).blocks == [too_close(0, -1s, 0s)]
   expect chart_delays(flash, [patchy], 1s, 2s).blocks == [unknown(0, 1s, 2s)]
@@ -128,7 +100,7 @@ test "a block isn't marked if later delays are only ruled out for the other reas
 test "the limit on times plays no part in a mark" {
   // The other track leaves, or stays, at a time that no allowed delay could reach.
   most = (1 << 60) * 1us
-  flash = robot([Sample(-most, 0, 0)], before: :absent, after: :absent)
+  flash = visitor([Sample(-most, 0, 0)])
   (after, has_no_end) = each((Presence.parked, true), (Presence.absent, false))
   other = robot([Sample(-most, 0, 0), Sample(most, 0, 0)], after: after)
   expect chart_delays(flash, [other], 0s, most).blocks
@@ -184,8 +156,8 @@ test "one touch in hundreds of laps round a machine is found, wherever it is" (l
   visit = 4 * Int(lap) + 1
   samples[visit] = Sample(visit * 1s, 1, 0)
   samples[visit + 1] = Sample((visit + 1) * 1s, 9, 0)
-  cart = robot(samples, before: :absent, after: :absent)
-  machine = robot(List.filled_by(1000, i => Sample(i * 1s, 0, 0)), before: :absent, after: :absent)
+  cart = visitor(samples)
+  machine = visitor(List.filled_by(1000, i => Sample(i * 1s, 0, 0)))
 
   // The cart drives straight up to the machine and back, so they touch for one instant.
   touch = visit * 1s

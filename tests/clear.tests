@@ -1,5 +1,5 @@
 import nearmiss { Length, Sample, Track, is_clear }
-import ./helpers { path, post }
+import ./fixtures { path, post }
 
 test "paths that cross between samples aren't clear" {
   east = path(0, [Sample(0s, -5, 0), Sample(10s, 5, 0)])

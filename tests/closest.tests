@@ -1,5 +1,5 @@
 import nearmiss { Approach, Length, Report, Sample, Track, compare }
-import ./helpers { path, post }
+import ./fixtures { path, post }
 
 test "the closest approach can fall between samples, with no encounter" {
   report = compare(post(1), path(1, [Sample(0s, -10, 3, 4), Sample(8s, 30, 3, 4)]))

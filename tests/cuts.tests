@@ -1,26 +1,8 @@
-import nearmiss { Approach, CutError, Presence, Sample, Span, Track, compare, is_clear }
+import nearmiss { Approach, CutError, Sample, Span, Track, compare, is_clear }
+import ./fixtures { distant, east, north, robot, visitor }
 
-fn robot(
-  take samples: List<Sample>,
-  max_gap: Duration? = none,
-  before: Presence = :parked,
-  after: Presence = :parked,
-) -> Track {
-  Track.new(samples, 0.5, max_gap, before, after)
-}
-
-// A robot that's absent at both ends.
-fn visitor(take samples: List<Sample>, max_gap: Duration? = none) -> Track {
-  robot(samples, max_gap, :absent, :absent)
-}
-
-fn east() -> Track { robot([Sample(0s, -5, 0), Sample(10s, 5, 0)]) }
-fn north() -> Track { robot([Sample(0s, 0, -5), Sample(10s, 0, 5)]) }
-
-// It's far from the others, and out of touch from 2s to 12s, and from 14s to 20s.
-fn lost() -> Track {
-  robot([0s, 2s, 12s, 14s, 20s].map(time => Sample(time, 100, 0)), max_gap: 5s)
-}
+// It's out of touch from 2s to 12s, and from 14s to 20s.
+fn two_gaps() -> Track { distant([0s, 2s, 12s, 14s, 20s]) }
 
 test "a part that's cut at both ends keeps the encounter in it" {
   part = east().between(2s, 7s)
@@ -77,12 +59,12 @@ test "rounding adds up if a part is cut again, but not if each cut is from the w
 test "a cut while the thing is parked gets a sample where it stands, and is never in a gap" {
   expect east().between(20s, 30s) == robot([Sample(20s, 5, 0)], before: :absent)
   expect east().between(-30s, -20s) == robot([Sample(-20s, -5, 0)], after: :absent)
-  expect lost().between(1m, 2m) == robot([Sample(1m, 100, 0)], 5s, before: :absent)
-  expect lost().between(-2m, -1m) == robot([Sample(-1m, 100, 0)], 5s, after: :absent)
+  expect two_gaps().between(1m, 2m) == robot([Sample(1m, 100, 0)], 5s, before: :absent)
+  expect two_gaps().between(-2m, -1m) == robot([Sample(-1m, 100, 0)], 5s, after: :absent)
 }
 
 test "a span is refused if the thing is absent for all of it" {
-  track = visitor(east().samples)
+  track = east(:absent, :absent)
   expect track.between(10s, 30s) == visitor([Sample(10s, 5, 0)])
   expect track.between(10.000001s, 30s) fails :absent
   expect track.between(-30s, 0s) == visitor([Sample(0s, -5, 0)])
@@ -90,7 +72,7 @@ test "a span is refused if the thing is absent for all of it" {
 }
 
 test "a backward span is refused for any track" {
-  track = each(east(), visitor(east().samples), visitor([Sample(1m, 0, 0)]), lost())
+  track = each(east(), east(:absent, :absent), visitor([Sample(1m, 0, 0)]), two_gaps())
   expect track.between(5s, 4s) fails :backward
 }
 
@@ -115,20 +97,20 @@ test "a cut inside a gap is refused, however much of the gap is left" {
     (7s, 15s),
   )
 
-  expect lost().between(start, end) fails :in_gap(2s, 12s)
-  expect lost().between(13s, 15s) fails :in_gap(14s, 20s)
+  expect two_gaps().between(start, end) fails :in_gap(2s, 12s)
+  expect two_gaps().between(13s, 15s) fails :in_gap(14s, 20s)
 }
 
 test "a cut may be at either end of a gap, and a gap in the span stays unknown" {
-  part = lost().between(2s, 12s)
+  part = two_gaps().between(2s, 12s)
   expect compare(part, north()).unknown == [Span { start: 2s, end: 12s }]
   expect not is_clear(part, north())
-  expect is_clear(lost().between(12s, 14s), north())
-  expect is_clear(lost().between(1s, 2s), north())
+  expect is_clear(two_gaps().between(12s, 14s), north())
+  expect is_clear(two_gaps().between(1s, 2s), north())
 }
 
 test "a part that waits is parked before its start, but only if that's cut" {
-  track = visitor(east().samples)
+  track = east(:absent, :absent)
   expect track.between(2s, 7s, waits: true)
     == robot([Sample(2s, -3, 0), Sample(7s, 2, 0)], after: :absent)
   expect track.between(0s, 20s, waits: true) == track

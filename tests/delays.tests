@@ -1,50 +1,53 @@
 import nearmiss { Sample, Track, first_clear_delay }
-import ./helpers { path, post }
-
-// These two reach the origin together, and are clear once they're over √2 seconds apart.
-fn east() -> Track { path(0.5, [Sample(0s, -5, 0), Sample(10s, 5, 0)]) }
-fn north() -> Track { path(0.5, [Sample(0s, 0, -5), Sample(10s, 0, 5)]) }
+import ./fixtures { east, north, path, post }
 
 test "the earliest clear candidate is chosen, in any order" {
-  expect first_clear_delay(north(), [east()], [0s, 1s, 2s, 3s]) == 2s
-  expect first_clear_delay(north(), [east()], [3s, 1s, 2s, 2s, 0s]) == 2s
-  expect first_clear_delay(north(), [east()], [2s, -1s, -2s]) == -2s
-  expect first_clear_delay(north(), [east()], [1_414_213us, 1_414_214us]) == 1_414_214us
+  (ours, other) = (north(:absent, :absent), east(:absent, :absent))
+  expect first_clear_delay(ours, [other], [0s, 1s, 2s, 3s]) == 2s
+  expect first_clear_delay(ours, [other], [3s, 1s, 2s, 2s, 0s]) == 2s
+  expect first_clear_delay(ours, [other], [2s, -1s, -2s]) == -2s
+  expect first_clear_delay(ours, [other], [1_414_213us, 1_414_214us]) == 1_414_214us
 }
 
 test "it has to be clear of every other track" {
-  expect first_clear_delay(north(), [east(), east().delayed(3s)], [0s, 2s, 4s, 6s]) == 6s
-  expect first_clear_delay(north(), [], [4s, 1s]) == 1s
+  (ours, other) = (north(:absent, :absent), east(:absent, :absent))
+  expect first_clear_delay(ours, [other, other.delayed(3s)], [0s, 2s, 4s, 6s]) == 6s
+  expect first_clear_delay(ours, [], [4s, 1s]) == 1s
 }
 
 test "there may be no answer" {
-  expect first_clear_delay(north(), [east()], []) is none
-  expect first_clear_delay(north(), [post(1)], [0s, 1m, 1h]) is none
+  (ours, other) = (north(:absent, :absent), east(:absent, :absent))
+  expect first_clear_delay(ours, [other], []) is none
+  expect first_clear_delay(ours, [post(1)], [0s, 1m, 1h]) is none
 }
 
 test "a delay that overlaps a gap is passed over" {
-  lost = Track.new([Sample(0s, 90, 0), Sample(20s, 90, 0), Sample(21s, 90, 0)], 1, max_gap: 5s)
-  expect first_clear_delay(north(), [lost], [0s, 19s, 20s, 30s]) == 20s
+  ours = north(:absent, :absent)
+  patchy = Track.new([Sample(0s, 90, 0), Sample(20s, 90, 0), Sample(21s, 90, 0)], 1, max_gap: 5s)
+  expect first_clear_delay(ours, [patchy], [0s, 19s, 20s, 30s]) == 20s
 }
 
 test "the new track's own gap moves with it" {
+  other = east(:absent, :absent)
   patchy = Track.new([Sample(0s, 90, 0), Sample(20s, 90, 0)], 1, max_gap: 5s)
-  expect first_clear_delay(patchy, [east()], [0s, 9s, 10s]) == 10s
+  expect first_clear_delay(patchy, [other], [0s, 9s, 10s]) == 10s
 }
 
 test "a parked robot can be hit while it waits to start" {
+  other = east(:absent, :absent)
   samples: List<Sample> = [Sample(0s, 0, 0), Sample(5s, 0, 5)]
-  expect first_clear_delay(Track.new(samples, 0.5, none), [east()], [5s, 8s]) == 8s
+  expect first_clear_delay(Track.new(samples, 0.5, none), [other], [5s, 8s]) == 8s
 
   waiting = Track.new(samples, 0.5, none, before: :parked)
-  expect first_clear_delay(waiting, [east()], [5s, 8s]) is none
-  expect first_clear_delay(waiting, [east()], [5s, 8s, 1s]) == 1s
+  expect first_clear_delay(waiting, [other], [5s, 8s]) is none
+  expect first_clear_delay(waiting, [other], [5s, 8s, 1s]) == 1s
 }
 
 test "a delay past the end of time is refused if it's reached" {
+  (ours, other) = (north(:absent, :absent), east(:absent, :absent))
   endless = (1 << 60) * 1us
-  expect first_clear_delay(north(), [east()], [endless, 2s]) == 2s
-  expect first_clear_delay(north(), [east()], [endless, 0s]) fails :time_out_of_range(1)
+  expect first_clear_delay(ours, [other], [endless, 2s]) == 2s
+  expect first_clear_delay(ours, [other], [endless, 0s]) fails :time_out_of_range(1)
 }
 
 // Visiting the whole route for each candidate would take several times the limit on a test.

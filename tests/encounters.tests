@@ -1,5 +1,5 @@
 import nearmiss { Approach, Encounter, Length, Report, Sample, Span, Track, compare }
-import ./helpers { path, post }
+import ./fixtures { path, post }
 
 fn times(report: Report) -> List<(Duration, Duration)> {
   report.encounters.map(encounter => (encounter.start, encounter.end))

@@ -1,7 +1,7 @@
 // Tries the README's advice on numbers that arrive as floats.
 
 import nearmiss { Length, Radius, Sample, Track, compare }
-import ./helpers { post }
+import ./fixtures { post }
 
 fn radius(r: F64) -> Radius? { Radius.of(try Length.from_float(r, :ceiling)) }
 

@@ -1,15 +1,7 @@
-import nearmiss { Block, CutError, Radius, Reason, Report, Sample, Track, chart_delays }
+// Helpers for comparing the package with the slow models.
+
+import nearmiss { Block, CutError, Reason, Report, Sample, Track, chart_delays }
 import ./geometry { geometric_part, geometric_report }
-
-// A track with no gap limit, which is absent outside its samples.
-pub fn path(radius: Radius, take samples: List<Sample>) -> Track {
-  Track.new(samples, radius, max_gap: none)
-}
-
-// A thing that always stands at the origin.
-pub fn post(radius: Radius) -> Track {
-  Track.new([Sample(0s, 0, 0)], radius, max_gap: none, before: :parked, after: :parked)
-}
 
 // Delays a track without calling `delayed`.
 pub fn moved(track: Track, delay: Duration) -> Track {

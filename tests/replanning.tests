@@ -1,36 +1,19 @@
 // Cuts tracks at the present, and asks how long a robot should wait.
 
-import nearmiss {
-  Approach, Block, Chart, Sample, Track, Window, chart_delays, compare, first_clear_delay,
-}
-
-fn robot(take samples: List<Sample>) -> Track {
-  Track.new(samples, 0.5, max_gap: none, before: :parked, after: :parked)
-}
-
-fn east() -> Track { robot([Sample(0s, -5, 0), Sample(10s, 5, 0)]) }
-fn north() -> Track { robot([Sample(0s, 0, -5), Sample(10s, 0, 5)]) }
-
-fn window(first: Duration, last: Duration) -> Window { Window { first, last } }
-
-fn too_close(first: Duration, last: Duration, has_no_end: Bool = false) -> Block {
-  Block { first, last, other: 0, reason: :too_close, has_no_end }
-}
+import nearmiss { Approach, Chart, Sample, chart_delays, compare, first_clear_delay }
+import ./fixtures { east, endless, north, robot, too_close, unknown, window }
 
 test "no delay helps a robot that's hit where it waits" {
   ahead = east().between(5s, 20s, waits: true)
   other = north().delayed(1s).between(5s, 20s)
   expect first_clear_delay(ahead, [other], [0s, 1s, 2s, 3s]) is none
   expect chart_delays(ahead, [other], 0s, 20s)
-    == Chart { windows: [], blocks: [too_close(0s, 20s, has_no_end: true)] }
+    == Chart { windows: [], blocks: [endless(too_close(0, 0s, 20s))] }
 }
 
 test "a robot that waits has to leave before another reaches its cut" {
   expect chart_delays(east().between(5s, 20s, waits: true), [north().delayed(5s)], 0s, 20s)
-    == Chart {
-      windows: [window(0s, 3.585786s)],
-      blocks: [too_close(3.585787s, 20s, has_no_end: true)],
-    }
+    == Chart { windows: [window(0s, 3.585786s)], blocks: [endless(too_close(0, 3.585787s, 20s))] }
 }
 
 test "a part that doesn't wait can't be hit before it starts" {
@@ -38,7 +21,7 @@ test "a part that doesn't wait can't be hit before it starts" {
   expect first_clear_delay(ahead, [north().delayed(1s).between(5s, 20s)], [0s, 1s, 2s, 3s]) == 3s
   expect chart_delays(ahead, [north().delayed(5s)], 0s, 20s) == Chart {
     windows: [window(0s, 3.585786s), window(6.000001s, 20s)],
-    blocks: [too_close(3.585787s, 6s)],
+    blocks: [too_close(0, 3.585787s, 6s)],
   }
 }
 
@@ -62,11 +45,9 @@ test "a delay is only checked as far as the other track's cut end" {
 
 test "an old, distant gap rules out every delay for a parked robot, until it's cut off" {
   samples = [-3600s, -3598s, -3597s].map(time => Sample(time, 1000, 0))
-  other = Track.new(samples, 0.5, max_gap: 1s, before: :parked, after: :parked)
-  expect chart_delays(north(), [other], 0s, 1h) == Chart {
-    windows: [],
-    blocks: [Block { first: 0s, last: 1h, other: 0, reason: :unknown, has_no_end: true }],
-  }
+  other = robot(samples, max_gap: 1s)
+  expect chart_delays(north(), [other], 0s, 1h)
+    == Chart { windows: [], blocks: [endless(unknown(0, 0s, 1h))] }
 
   expect chart_delays(north(), [other.between(0s, 1h)], 0s, 1h)
     == Chart { windows: [window(0s, 1h)], blocks: [] }

@@ -232,7 +232,7 @@ fn add_span(edit spans: List<Span>, span: Span, may_join: Bool) {
   }
 }
 
-// Follows the ticket's rules for a cut one by one, and looks at every sample.
+// Follows README.md's rules for a cut one by one, and looks at every sample.
 pub fn geometric_part(track: Track, start: Duration, end: Duration, waits: Bool) -> Track {
   if start > end { fail CutError.backward }
 

@@ -8,7 +8,7 @@ import nearmiss { Block, Chart, Reason, Track, Window, chart_delays, compare, fi
 import nearmiss { is_clear }
 import random
 import ./geometry { geometric_report }
-import ./helpers { check_chart, check_cut, gives, moved }
+import ./helpers { check_cut, gives, moved }
 
 // Samples are 1 to 6 microseconds apart, so every position on a tick is a whole number of 60ths.
 const parts = 60
@@ -252,55 +252,6 @@ test "charts agree with the model, and with a search of every microsecond" (seed
     candidates = List.filled_by(latest - earliest + 1, step => (earliest + step) * 1us)
     expect chart.windows.first()?.first == first_clear_delay(track, others, candidates)
   }
-}
-
-// Generated values lean toward the ends of their ranges, which the small world never reaches.
-data Plan { samples: List<Sample>, radius: Radius, before: Presence, after: Presence }
-
-fn planned_track(plan: Plan, max_gap: Duration? = none) -> Track {
-  var samples = (plan.samples + [Sample(0s, 0, 0)]).sorted_by(sample => sample.time)
-  samples.dedup_by(sample => sample.time)
-  Track.new(samples, plan.radius, max_gap.map(limit => limit.abs()), plan.before, plan.after)
-}
-
-test "answers of any size are symmetric, and agree with each other" (first: Plan, second: Plan) {
-  (a, b) = (planned_track(first), planned_track(second))
-  report = compare(a, b)
-  expect compare(b, a) == report
-  expect is_clear(a, b) == report.encounters.is_empty()
-
-  approach = report.closest else panic("both have a sample at 0s")
-  expect (approach.distance > a.radius + b.radius) == is_clear(a, b)
-  for encounter in report.encounters {
-    expect encounter.start <= encounter.closest.time <= encounter.end
-    expect approach.distance <= encounter.closest.distance <= a.radius + b.radius
-  }
-}
-
-test "reports of any size, with gaps, agree with the geometric model" (
-  first: Plan,
-  first_gap: Duration?,
-  second: Plan,
-  second_gap: Duration?,
-) {
-  a = planned_track(first, first_gap)
-  for b in [planned_track(second), planned_track(second, second_gap)] {
-    expected = geometric_report(a, b)
-    expect compare(a, b) == expected
-    expect compare(b, a) == expected
-    expect is_clear(a, b) == (expected.encounters.is_empty() and expected.unknown.is_empty())
-  }
-}
-
-test "charts of any size agree with the geometric model" (
-  first: Plan,
-  first_gap: Duration?,
-  second: Plan,
-  second_gap: Duration?,
-  probes: [Duration; 4],
-) {
-  check_chart(planned_track(first), planned_track(second), probes)
-  check_chart(planned_track(first, first_gap), planned_track(second, second_gap), probes)
 }
 
 // Coordinates here are a few millionths, so most new samples are rounded, and many are ties.

@@ -148,3 +148,52 @@ test "each scale's random cuts give parts, and every kind of failure" {
   expect refusals.count(refusal => refusal is some(:absent)) >= 5
   expect refusals.count(refusal => refusal is some(:in_gap(_, _))) >= 5
 }
+
+// Generated values lean toward the ends of their ranges, which the scales above seldom reach.
+data Plan { samples: List<Sample>, radius: Radius, before: Presence, after: Presence }
+
+fn planned_track(plan: Plan, max_gap: Duration? = none) -> Track {
+  var samples = (plan.samples + [Sample(0s, 0, 0)]).sorted_by(sample => sample.time)
+  samples.dedup_by(sample => sample.time)
+  Track.new(samples, plan.radius, max_gap.map(limit => limit.abs()), plan.before, plan.after)
+}
+
+test "answers of any size are symmetric, and agree with each other" (first: Plan, second: Plan) {
+  (a, b) = (planned_track(first), planned_track(second))
+  report = compare(a, b)
+  expect compare(b, a) == report
+  expect is_clear(a, b) == report.encounters.is_empty()
+
+  approach = report.closest else panic("both have a sample at 0s")
+  expect (approach.distance > a.radius + b.radius) == is_clear(a, b)
+  for encounter in report.encounters {
+    expect encounter.start <= encounter.closest.time <= encounter.end
+    expect approach.distance <= encounter.closest.distance <= a.radius + b.radius
+  }
+}
+
+test "reports of any size, with gaps, agree with the geometric model" (
+  first: Plan,
+  first_gap: Duration?,
+  second: Plan,
+  second_gap: Duration?,
+) {
+  a = planned_track(first, first_gap)
+  for b in [planned_track(second), planned_track(second, second_gap)] {
+    expected = geometric_report(a, b)
+    expect compare(a, b) == expected
+    expect compare(b, a) == expected
+    expect is_clear(a, b) == (expected.encounters.is_empty() and expected.unknown.is_empty())
+  }
+}
+
+test "charts of any size agree with the geometric model" (
+  first: Plan,
+  first_gap: Duration?,
+  second: Plan,
+  second_gap: Duration?,
+  probes: [Duration; 4],
+) {
+  check_chart(planned_track(first), planned_track(second), probes)
+  check_chart(planned_track(first, first_gap), planned_track(second, second_gap), probes)
+}

@@ -1,22 +1,12 @@
 // Charts a day of delays for routes that never come near each other. It exits with 1 if a chart is
 // slow, or isn't one window.
 
-import math { tau }
-import nearmiss { Chart, Sample, Track, Window, chart_delays }
-
-type Place = (F64, F64, F64)
+import nearmiss { Chart, Track, Window, chart_delays }
+import ./places { Place, circle, sample_at }
 
 fn track(samples: Size, step: Duration, place: fn(Int) -> Place) -> Track {
-  timed = List.filled_by(samples, i => {
-    (x, y, z) = place(i)
-    Sample.from_floats((i * step).float_seconds(), x, y, z) else panic("it's in range")
-  })
-
+  timed = List.filled_by(samples, i => sample_at((i * step).float_seconds(), place(i)))
   Track.new(timed, 0.5, max_gap: none)
-}
-
-fn circle(radius: F64, laps: F64) -> Place {
-  (radius * (tau * laps).cos(), radius * (tau * laps).sin(), 0.0)
 }
 
 // Goes from (0, 0) to (10, 0), on to (10, 10), and back the same way.

@@ -3,10 +3,9 @@
 // its time grows much faster than the routes do.
 
 import math { tau }
-import nearmiss { Sample, Track, chart_delays }
+import nearmiss { Track, chart_delays }
 import random
-
-type Place = (F64, F64, F64)
+import ./places { Place, circle, sample_at }
 
 // Every radius is 0.5, and the two routes always stay at least 1.5 apart.
 type Shape =
@@ -23,18 +22,14 @@ type Shape =
 // Goes from 0 to 1 and back, over and over.
 fn to_and_fro(along: F64) -> F64 { (2.0 * (along - along.round())).abs() }
 
-fn polar(radius: F64, laps: F64, z: F64 = 0.0) -> Place {
-  (radius * (tau * laps).cos(), radius * (tau * laps).sin(), z)
-}
-
 // The place of sample i on the route whose `side` is 0 or 1.
 fn Shape.place(self, side: F64, size: F64, pace: F64, i: Int, edit rng: random.Rng) -> Place {
   along = F64(i) * pace
   (a, b) = (rng.float(), rng.float())
   match self {
-    :loops => polar(size + 2.0 * side, along)
-    :room => if side == 0.0 { polar(size * a, b) } else { polar(size + 2.0, along) }
-    :machine => if side == 0.0 { polar(0.2 * a, b) } else { polar(size, 0.9 * to_and_fro(along)) }
+    :loops => circle(size + 2.0 * side, along)
+    :room => if side == 0.0 { circle(size * a, b) } else { circle(size + 2.0, along) }
+    :machine => if side == 0.0 { circle(0.2 * a, b) } else { circle(size, 0.9 * to_and_fro(along)) }
     :heights => (10.0 * size * a, 10.0 * size * b, 2.5 * side + rng.float())
     :floors => {
       z = F64(i / 8 % 10 * 4) + 2.0 * side
@@ -50,9 +45,9 @@ fn Shape.place(self, side: F64, size: F64, pace: F64, i: Int, edit rng: random.R
     }
     :ramps => {
       turns = 5.0 * to_and_fro(along / 10.0)
-      polar(size, turns + side / 2.0, 4.0 * turns)
+      circle(size, turns + side / 2.0, 4.0 * turns)
     }
-    :dropout => if side == 0.0 { polar(0.2 * a, b) } else { polar(size, F64(i % 50) / 98.0) }
+    :dropout => if side == 0.0 { circle(0.2 * a, b) } else { circle(size, F64(i % 50) / 98.0) }
   }
 }
 
@@ -72,9 +67,8 @@ fn draw(shape: Shape, samples: Size, edit rng: random.Rng) -> List<Track> {
   [0.0, 1.0].map(side => {
     pace = 1.0 / (100.0 + 400.0 * rng.float())
     timed = List.filled_by(samples, i => {
-      (x, y, z) = slanted(shape.place(side, size, pace, i, edit rng), angles)
       seconds = if shape == :dropout and side == 1.0 { i + i / 50 * 48 } else { i }
-      Sample.from_floats(F64(seconds), x, y, z) else panic("it's in range")
+      sample_at(F64(seconds), slanted(shape.place(side, size, pace, i, edit rng), angles))
     })
 
     Track.new(timed, 0.5, max_gap: 1s)

@@ -12,6 +12,11 @@ test "the gap limit can be zero, but not negative" {
   expect Track.new([Sample(0s, 0, 0)], 1, max_gap: -1us) fails :negative_max_gap
 }
 
+test "having no samples is named before a negative gap limit, and that before disorder" {
+  expect Track.new([], 0.5, max_gap: -1s) fails :no_samples
+  expect Track.new([Sample(1s, 0, 0), Sample(0s, 0, 0)], 0.5, max_gap: -1s) fails :negative_max_gap
+}
+
 test "each failure explains itself" {
   expect "{TrackError.no_samples}" == "a track needs at least one sample"
   expect "{TrackError.negative_max_gap}" == "max_gap can't be negative"
@@ -24,6 +29,11 @@ test "each failure explains itself" {
 test "floats are rounded to the nearest step" {
   expect Sample.from_floats(0.1 + 0.2, 1.0 / 3.0, -2.0 / 3.0, 7.0)
     == Sample(300ms, 0.333333, -0.666667, 7)
+}
+
+test "a float that's an exact tie goes to the even step" {
+  expect Sample.from_floats(1.0 / 128.0, 3.0 / 128.0, -1.0 / 128.0, -3.0 / 128.0)
+    == Sample(7812us, 0.023438, -0.007812, -0.023438)
 }
 
 test "a float that doesn't fit is refused" {

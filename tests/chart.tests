@@ -32,6 +32,13 @@ test "a touch at one instant blocks one delay" {
   }
 }
 
+test "height counts, and so does each radius" {
+  lift = Track.new([Sample(0s, 0, 0, -5), Sample(10s, 0, 0, 5)], 0, none, :parked, :parked)
+  wide = Track.new(east().samples, 2, none, :parked, :parked)
+  expect chart_delays(lift, [wide], 0s, 10s)
+    == Chart { windows: [window(2.828428s, 10s)], blocks: [too_close(0, 0s, 2.828427s)] }
+}
+
 test "a gap blocks the delays that overlap it, however far away it is" {
   expect chart_delays(north(:absent, :absent), [one_gap()], -10s, 20s) == Chart {
     windows: [window(-10s, -8s), window(12s, 20s)],
@@ -149,18 +156,31 @@ test "long routes are marked quickly, whether or not there's a later opening" {
   expect chart.blocks == [Block { ..too_close(0, 0s, 0s), has_no_end }]
 }
 
-// These are long enough for the search to group their legs by place.
-test "one touch in hundreds of laps round a machine is found, wherever it is" (lap: u8) {
+// Laps the machine every 4 s. The two are long enough for the search to group their legs by place.
+fn laps() -> List<Sample> {
   corners: [(Coordinate, Coordinate)] = [(9, 0), (0, 9), (-9, 0), (0, -9)]
-  var samples = List.filled_by(1030, i => Sample(i * 1s, corners[i % 4].0, corners[i % 4].1))
+  List.filled_by(1030, i => Sample(i * 1s, corners[i % 4].0, corners[i % 4].1))
+}
+
+fn machine() -> Track { visitor(List.filled_by(1000, i => Sample(i * 1s, 0, 0))) }
+
+test "one touch in hundreds of laps round a machine is found, wherever it is" (lap: u8) {
+  var samples = laps()
   visit = 4 * Int(lap) + 1
   samples[visit] = Sample(visit * 1s, 1, 0)
   samples[visit + 1] = Sample((visit + 1) * 1s, 9, 0)
   cart = visitor(samples)
-  machine = visitor(List.filled_by(1000, i => Sample(i * 1s, 0, 0)))
 
   // The cart drives straight up to the machine and back, so they touch for one instant.
   touch = visit * 1s
-  expect chart_delays(cart, [machine], -1h, 1h).blocks == [too_close(0, -touch, 999s - touch)]
-  expect chart_delays(machine, [cart], -1h, 1h).blocks == [too_close(0, touch - 999s, touch)]
+  expect chart_delays(cart, [machine()], -1h, 1h).blocks == [too_close(0, -touch, 999s - touch)]
+  expect chart_delays(machine(), [cart], -1h, 1h).blocks == [too_close(0, touch - 999s, touch)]
+}
+
+test "one missing sample in hundreds of laps is a gap, or else a line through the machine" {
+  samples = laps().filter(sample => sample.time != 501s)
+  expect chart_delays(visitor(samples, max_gap: 1s), [machine()], -1h, 1h).blocks
+    == [unknown(0, -501.999999s, 498.999999s)]
+  expect chart_delays(visitor(samples), [machine()], -1h, 1h).blocks
+    == [too_close(0, -501.111111s, 498.111111s)]
 }

@@ -119,6 +119,14 @@ test "a part that waits is parked before its start, but only if that's cut" {
   expect east().between(20s, 30s, waits: true) == robot([Sample(20s, 5, 0)])
 }
 
+test "a part that waits is cut again like any track that's parked" {
+  waiting = east().between(5s, 20s, waits: true)
+  expect waiting.between(5s, 20s) == waiting
+  expect waiting.before == :parked and waiting.after == :parked
+  expect waiting.between(6s, 20s) == robot([Sample(6s, 1, 0), Sample(10s, 5, 0)], before: :absent)
+  expect waiting.between(1s, 2s) == robot([Sample(2s, 0, 0)], after: :absent)
+}
+
 test "a part can't wait inside a gap" {
   track = robot([Sample(0s, 0, 0), Sample(10s, 1, 0), Sample(11s, 1, 0)], max_gap: 1s)
   expect track.between(5s, 11s, waits: true) fails :in_gap(0s, 10s)

@@ -1,5 +1,5 @@
 import nearmiss { Sample, Track, first_clear_delay }
-import ./fixtures { east, north, path, post }
+import ./fixtures { east, north, path, post, robot, visitor }
 
 test "the earliest clear candidate is chosen, in any order" {
   (ours, other) = (north(:absent, :absent), east(:absent, :absent))
@@ -50,10 +50,17 @@ test "a delay past the end of time is refused if it's reached" {
   expect first_clear_delay(ours, [other], [endless, 0s]) fails :time_out_of_range(1)
 }
 
+test "the longest delay is checked against a track at either end of time" {
+  most = (1 << 60) * 1us
+  ours = visitor([Sample(-most, 0, 0), Sample(0s, 0, 0)])
+  expect first_clear_delay(ours, [visitor([Sample(-most, 0, 0)])], [0s, most]) == most
+  expect first_clear_delay(ours, [robot([Sample(most, 0, 0)], after: :absent)], [0s, most]) is none
+}
+
 // Visiting the whole route for each candidate would take several times the limit on a test.
 test "a long route is searched quickly past a thing that's only there briefly" {
   route = path(1, List.filled_by(1_000_000, step => Sample(step * 100ms, 0, 0)))
-  visitor = path(1, [Sample(1000s, 0, 0), Sample(1001s, 0, 0)])
+  brief = path(1, [Sample(1000s, 0, 0), Sample(1001s, 0, 0)])
   delays = List.filled_by(20_001, step => step * 100ms)
-  expect first_clear_delay(route, [visitor], delays) == 1001.1s
+  expect first_clear_delay(route, [brief], delays) == 1001.1s
 }

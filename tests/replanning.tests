@@ -1,7 +1,7 @@
 // Cuts tracks at the present, and asks how long a robot should wait.
 
-import nearmiss { Approach, Chart, Sample, chart_delays, compare, first_clear_delay }
-import ./fixtures { east, endless, north, robot, too_close, unknown, window }
+import nearmiss { Approach, Chart, Encounter, Sample, chart_delays, compare, first_clear_delay }
+import ./fixtures { distant, east, endless, north, post, robot, too_close, unknown, window }
 
 test "no delay helps a robot that's hit where it waits" {
   ahead = east().between(5s, 20s, waits: true)
@@ -51,4 +51,23 @@ test "an old, distant gap rules out every delay for a parked robot, until it's c
 
   expect chart_delays(north(), [other.between(0s, 1h)], 0s, 1h)
     == Chart { windows: [window(0s, 1h)], blocks: [] }
+}
+
+test "a part that waits too close to a post has always been too close" {
+  (waits, start) = each((true, 0s), (false, 5.5s))
+  closest = Approach { time: start, distance: 0.5 }
+  report = compare(east().between(5.5s, 20s, waits), post(0.5))
+  expect report.encounters == [Encounter { start, end: 6s, closest, has_no_start: waits }]
+  expect report.closest == closest
+}
+
+test "a gap that's kept rules out every delay for a part that waits" {
+  whole = distant([0s, 2s, 12s, 14s])
+  expect whole.between(5s, 14s) fails :in_gap(2s, 12s)
+
+  other = whole.between(2s, 14s)
+  expect chart_delays(east().between(5s, 20s, waits: true), [other], 0s, 20s)
+    == Chart { windows: [], blocks: [endless(unknown(0, 0s, 20s))] }
+  expect chart_delays(east().between(5s, 20s), [other], 0s, 20s)
+    == Chart { windows: [window(7s, 20s)], blocks: [unknown(0, 0s, 6.999999s)] }
 }

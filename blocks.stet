@@ -12,6 +12,15 @@ import ./tracks { Track }
 // speed.
 const first_look = 1_000_000
 
+// Every delay in a range is either in one window, or in at least one block.
+pub data Chart {
+  // These are in order, and no two of them are adjacent.
+  windows: List<Window>,
+  // These may overlap. They're ordered by first delay, then by track, then too close before
+  // unknown.
+  blocks: List<Block>,
+}
+
 // Whether comparing the two tracks would report an encounter, or an unknown span.
 pub type Reason = too_close | unknown
 

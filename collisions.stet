@@ -9,18 +9,17 @@
 part proofs/collisions
 
 import ./apart { are_far_apart, is_among, is_on_leg, stay_apart }
-import ./findings { reach }
 import ./meaning {
   Instant, is_in_gap, is_present, place_at, reached, square, squared_between, tick_of,
   would_be_too_close, would_be_too_close_at,
 }
-import ./passing { Passing, known_leg, piece }
+import ./passing { Passing, piece }
 import ./proofs/stretches { is_same_place, leg_gives_place, same_distance }
 import ./proofs/waiting { among_samples }
 import ./routes { Route, never_come_near }
 import ./runs { Delay, Run, Runs }
 import ./separation { is_transitive, place_on }
-import ./tracks { Leg, Sample, Track }
+import ./tracks { Leg, Sample, Track, reach }
 
 // The search measures its work in samples that `are_far_apart` looks at. These only affect speed.
 const step_work = 50.0       // Each step takes about this much more.
@@ -200,7 +199,7 @@ spec fn sections_stay_apart(track: Track, ours: Section, other: Track, theirs: S
 
   every i in ours.first..=ours.last {
     every j in theirs.first..=theirs.last {
-      stay_apart(known_leg(track, i), known_leg(other, j), reach(track, other))
+      stay_apart(track.known_leg(i), other.known_leg(j), reach(track, other))
     }
   }
 }

@@ -6,7 +6,7 @@ import ./meaning { Instant, is_known, is_too_close, square, squared_distance }
 import ./proofs/stretches { describes, legs_give_distance, minimum_decides, stretch_is_known }
 import ./separation { Minimum, Separation, is_transitive }
 import ./timeline { Stretch, Tick }
-import ./tracks { Track }
+import ./tracks { Track, reach }
 
 // An encounter whose closest approach isn't rounded yet.
 internal data Spell { start: Tick, end: Tick, closest: Minimum }
@@ -89,9 +89,6 @@ fn separation_in(first: Track, second: Track, stretch: Stretch) -> Separation {
 
   apart
 }
-
-// The distance at which the two touch, in a Length's units.
-internal fn reach(first: Track, second: Track) -> Int { first.radius.units + second.radius.units }
 
 // The claims above are written in terms of these definitions.
 

@@ -31,6 +31,7 @@ pub type Track = tracks.Track
 pub type TrackError = tracks.TrackError
 pub type CutError = tracks.CutError
 pub type Span = timeline.Span
+pub type Chart = blocks.Chart
 pub type Window = blocks.Window
 pub type Block = blocks.Block
 pub type Reason = blocks.Reason
@@ -245,15 +246,6 @@ pub fn first_clear_delay(track: Track, others: [Track], candidates: [Duration]) 
   }
 
   none
-}
-
-// Every delay in a range is either in one window, or in at least one block.
-pub data Chart {
-  // These are in order, and no two of them are adjacent.
-  windows: List<Window>,
-  // These may overlap. They're ordered by first delay, then by track, then too close before
-  // unknown.
-  blocks: List<Block>,
 }
 
 pub data BackwardRange { earliest: Duration, latest: Duration }

@@ -2,7 +2,6 @@
 
 part proofs/parking
 
-import ./findings { reach }
 import ./meaning {
   Instant, earliest_tick, first_tick, instant, is_always_close_from, is_always_close_until,
   is_in_contact, is_in_gap, is_present, last_tick, latest_tick, place_at, place_of, square,
@@ -10,7 +9,7 @@ import ./meaning {
 }
 import ./proofs/stretches { is_same_place, same_distance }
 import ./separation { is_transitive }
-import ./tracks { Sample, Track }
+import ./tracks { Sample, Track, reach }
 
 internal fn start_parked_too_close(first: Track, second: Track) -> Bool {
   spec edge = earliest_tick(first, second)

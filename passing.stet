@@ -22,7 +22,7 @@ internal data Piece { leg: Leg, start: FarTick, end: FarTick } where start <= en
 internal fn piece(track: Track, number: Size) -> Piece {
   require number <= track.samples.size
 
-  leg = known_leg(track, number)
+  leg = track.known_leg(number)
   is_waiting = number == 0 and track.before == :parked
   is_finished = number == track.samples.size and track.after == :parked
   Piece {
@@ -30,14 +30,6 @@ internal fn piece(track: Track, number: Size) -> Piece {
     start: if is_waiting { -far } else { leg.from.time.micros() },
     end: if is_finished { far } else { leg.to.time.micros() },
   }
-}
-
-// Of a gap, only the first sample is known, since its last belongs to the next leg.
-internal fn known_leg(track: Track, number: Size) -> Leg {
-  require number <= track.samples.size
-
-  leg = track.leg(number)
-  if track.is_gap(leg) { Leg { from: leg.from, to: leg.from } } else { leg }
 }
 
 // The first piece is the one that's delayed. They meet if they come within `reach`.

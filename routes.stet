@@ -7,7 +7,6 @@
 part proofs/routes
 
 import ./apart { Direction, guess_direction, guess_distance, legs_keep_apart, stay_apart, unit }
-import ./passing { known_leg }
 import ./tracks { Leg, Track }
 
 // A guess looks at this many legs, and one in 32 of the rest. It only affects speed.
@@ -76,7 +75,7 @@ internal fn never_come_near(
 fn Route.leg(self, index: Size) -> Leg {
   require index < @numbers.size
 
-  known_leg(@track, @numbers[index])
+  @track.known_leg(@numbers[index])
 }
 
 // Returns the nearest of some evenly spaced legs.
@@ -95,7 +94,7 @@ fn Route.nearest_to(self, target: Leg) -> Leg {
 fn Route.height(self, direction: Direction, number: Size) -> i128 {
   require number <= @track.samples.size
 
-  direction.lowest(known_leg(@track, number))
+  direction.lowest(@track.known_leg(number))
 }
 
 fn Route.lowest(self, direction: Direction) -> i128 {
@@ -134,7 +133,7 @@ fn Route.split(self, direction: Direction, middle: i128, top: i128) -> (Route, R
 internal spec fn routes_stay_apart(ours: Route, theirs: Route, reach: Int) -> Bool {
   every i in ours.numbers {
     every j in theirs.numbers {
-      stay_apart(known_leg(ours.track, i), known_leg(theirs.track, j), reach)
+      stay_apart(ours.track.known_leg(i), theirs.track.known_leg(j), reach)
     }
   }
 }

@@ -203,3 +203,14 @@ internal fn Track.leg(self, number: Int) -> Leg {
 internal fn Track.is_gap(self, leg: Leg) -> Bool {
   @max_gap is some(limit) and leg.to.time.micros() - leg.from.time.micros() > limit.micros()
 }
+
+// Of a gap, only the first sample is known, since its last belongs to the next leg.
+internal fn Track.known_leg(self, number: Size) -> Leg {
+  require number <= @samples.size
+
+  leg = @leg(number)
+  if @is_gap(leg) { Leg { from: leg.from, to: leg.from } } else { leg }
+}
+
+// The distance at which the two touch, in a Length's units.
+internal fn reach(first: Track, second: Track) -> Int { first.radius.units + second.radius.units }

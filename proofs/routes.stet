@@ -5,10 +5,10 @@ proof fn heights_keep_routes_apart(ours: Route, theirs: Route, up: Direction, re
   claim every i in ours.numbers {
     every j in theirs.numbers {
       if ours.height(up, i) + theirs.height(up.reversed(), j) > reach * unit {
-        stay_apart(known_leg(ours.track, i), known_leg(theirs.track, j), reach)
+        stay_apart(ours.track.known_leg(i), theirs.track.known_leg(j), reach)
       }
     }
   } by {
-    legs_keep_apart(up, known_leg(ours.track, i), known_leg(theirs.track, j), reach)
+    legs_keep_apart(up, ours.track.known_leg(i), theirs.track.known_leg(j), reach)
   }
 }

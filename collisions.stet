@@ -9,6 +9,7 @@
 part proofs/collisions
 
 import ./apart { are_far_apart, is_among, is_on_leg, stay_apart }
+import ./budget { Budget, Work, no_work }
 import ./meaning {
   Instant, is_in_gap, is_present, place_at, reached, square, squared_between, tick_of,
   would_be_too_close, would_be_too_close_at,
@@ -20,10 +21,6 @@ import ./routes { Route, never_come_near }
 import ./runs { Delay, Run, Runs }
 import ./separation { is_transitive, place_on }
 import ./tracks { Leg, Sample, Track, reach }
-
-// The search measures its work in samples that `are_far_apart` looks at. These only affect speed.
-const step_work = 50.0       // Each step takes about this much more.
-const route_leg_work = 16.0  // Each leg that `never_come_near` looks at takes a little less.
 
 // Some of a track's legs, by number. Both ends are included.
 data Section { first: Size, last: Size } where first <= last
@@ -38,34 +35,34 @@ internal fn too_close_delays(track: Track, other: Track, range: Run) -> Runs {
     }
   }
 
-  var found = Runs(), wasted = 0.0
+  var found = Runs(), budget = Budget()
 
   // A thing that's hit while it waits, or once it has finished, may rule out all later delays.
   // Finding that first saves looking at the legs that meet at those.
   waiting = Section { first: 0, last: 0 }
   finished = Section { first: other.samples.size, last: other.samples.size }
-  _ = search(edit found, edit wasted, track, waiting, other, all_legs(other), range)
-  _ = search(edit found, edit wasted, track, all_legs(track), other, finished, range)
+  search(edit found, track, waiting, other, all_legs(other), range, edit budget)
+  search(edit found, track, all_legs(track), other, finished, range, edit budget)
 
-  _ = search(edit found, edit wasted, track, all_legs(track), other, all_legs(other), range)
+  search(edit found, track, all_legs(track), other, all_legs(other), range, edit budget)
   found
 }
 
 fn all_legs(track: Track) -> Section { Section { first: 0, last: track.samples.size } }
 
-// Adds the delays in the range at which one of our legs meets one of theirs. Returns about how much
-// work that takes by halving alone. `expected` is what the other half took, if this is the second.
+// Adds the delays in the range at which one of our legs meets one of theirs. The last two
+// parameters only affect speed. If this is a second half, `expected` is the work of the first.
 // allow(deep-input): each level halves a section.
 fn search(
   edit found: Runs,
-  edit wasted: F64,
   track: Track,
   ours: Section,
   other: Track,
   theirs: Section,
   range: Run,
-  expected: F64 = 0.0,
-) -> F64 {
+  edit budget: Budget,
+  expected: Work = no_work,
+) {
   proved require ours.last <= track.samples.size, theirs.last <= other.samples.size
   claim every delay: Int {
     if (old found).has(delay)
@@ -93,25 +90,21 @@ fn search(
   overlapping = range.within(
     piece(other, theirs.first).start - piece(track, ours.last).end,
     piece(other, theirs.last).end - piece(track, ours.first).start,
-  ) else return 0.0
+  ) else return
 
-  delays = found.trim(overlapping) else return 0.0
-  work = F64(ours.size() + theirs.size()) + step_work
-  if are_far_apart(samples_in(track, ours), samples_in(other, theirs), reach(track, other)) {
-    return work
-  }
-
-  if are_found_apart(edit wasted, track, ours, other, theirs, expected) { return expected }
+  delays = found.trim(overlapping) else return
+  if are_found_apart(track, ours, other, theirs, edit budget, expected) { return }
 
   // The half with the earlier delays goes first, since that's the quicker order to add them in.
+  start = budget.work_so_far()
   if ours.last - ours.first > theirs.last - theirs.first {
     (early, late) = ours.halves()
-    half = search(edit found, edit wasted, track, late, other, theirs, range)
-    work + half + search(edit found, edit wasted, track, early, other, theirs, range, half)
+    search(edit found, track, late, other, theirs, range, edit budget)
+    search(edit found, track, early, other, theirs, range, edit budget, budget.work_since(start))
   } else if theirs.first < theirs.last {
     (early, late) = theirs.halves()
-    half = search(edit found, edit wasted, track, ours, other, early, range)
-    work + half + search(edit found, edit wasted, track, ours, other, late, range, half)
+    search(edit found, track, ours, other, early, range, edit budget)
+    search(edit found, track, ours, other, late, range, edit budget, budget.work_since(start))
   } else {
     passing = passing_of(track, ours.first, other, theirs.first)
     prove every delay: Int {
@@ -121,34 +114,40 @@ fn search(
     }
 
     if passing.meetings(delays) is some(run) { found.add(run) }
-    work
   }
 }
 
-// Tries `never_come_near`, for no longer than halving is expected to take. `wasted` adds up the
-// tries that failed, and a try has to be allowed more than that, so they never slow a search much.
+// If this returns true, the sections never meet, at any delay. False only means that this wasn't
+// shown. It looks for one direction that separates them, and then, if the budget allows, groups
+// their legs by place.
 fn are_found_apart(
-  edit wasted: F64,
   track: Track,
   ours: Section,
   other: Track,
   theirs: Section,
-  expected: F64,
+  edit budget: Budget,
+  expected: Work,
 ) -> Bool {
   require ours.last <= track.samples.size, theirs.last <= other.samples.size
   claim if result { sections_stay_apart(track, ours, other, theirs) }
 
-  // It seldom succeeds without looking at each leg twice.
-  allowance = expected / route_leg_work
-  if allowance <= wasted + 2.0 * (F64(ours.size() + theirs.size()) + step_work) { return false }
+  (legs, limit) = (ours.size() + theirs.size(), reach(track, other))
+  budget.count_halving(legs)
+  if are_far_apart(samples_in(track, ours), samples_in(other, theirs), limit) {
+    prove sections_stay_apart(track, ours, other, theirs) by {
+      legs_are_among_samples(track, ours)
+      legs_are_among_samples(other, theirs)
+    }
 
-  var left = allowance
+    return true
+  }
+
+  var allowance = budget.allowance_for(legs, expected) else return false
   our_route = Route(track, ours.first, ours.last)
   their_route = Route(other, theirs.first, theirs.last)
-  if never_come_near(our_route, their_route, reach(track, other), edit left) { return true }
-
-  wasted += allowance - left
-  false
+  is_shown = never_come_near(our_route, their_route, limit, edit allowance)
+  if is_shown { budget.count_success(legs, expected) } else { budget.count_failure(allowance) }
+  is_shown
 }
 
 fn passing_of(track: Track, ours: Size, other: Track, theirs: Size) -> Passing {

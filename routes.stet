@@ -7,13 +7,11 @@
 part proofs/routes
 
 import ./apart { Direction, guess_direction, guess_distance, legs_keep_apart, stay_apart, unit }
+import ./budget { Allowance }
 import ./tracks { Leg, Track }
 
 // A guess looks at this many legs, and one in 32 of the rest. It only affects speed.
 const fewest_tries = 16
-
-// A step takes about as long as looking at this many legs, on top of its own.
-const step_cost = 100.0
 
 // Giving up at this depth keeps the stack small. The search then goes on halving by time.
 const most_splits = 100
@@ -30,14 +28,14 @@ internal fn Route.new(track: Track, first: Size, last: Size) -> Route {
   Route { track, numbers: List.filled_by(last - first + 1, index => first + index) }
 }
 
-// If this returns true, all of one route is more than `reach` from all of the other. It takes the
-// legs that it looks at off `allowance`, and gives up if that runs out.
+// If this returns true, all of one route is more than `reach` from all of the other. False only
+// means that this wasn't shown, as when the allowance runs out.
 // allow(deep-input): `splits_left` limits the depth.
 internal fn never_come_near(
   ours: Route,
   theirs: Route,
   reach: Int,
-  edit allowance: F64,
+  edit allowance: Allowance,
   splits_left: Size = most_splits,
 ) -> Bool {
   require reach >= 0
@@ -45,9 +43,8 @@ internal fn never_come_near(
   decreases splits_left
 
   if ours.numbers.is_empty() or theirs.numbers.is_empty() { return true }
-
-  allowance -= F64(ours.numbers.size + theirs.numbers.size) + step_cost
-  if allowance < 0.0 or splits_left == 0 { return false }
+  if not allowance.spend_on(ours.numbers.size + theirs.numbers.size) { return false }
+  if splits_left == 0 { return false }
 
   // The direction between two legs that are close is likely to separate their neighbours too.
   first = ours.nearest_to(theirs.nearest_to(ours.leg(ours.numbers.size / 2)))

@@ -15,8 +15,8 @@ fn through(places: [(Int, Int, Int)], radius: Size = 0) -> Track {
 
 fn whole(track: Track) -> Route { Route(track, 0, track.samples.size) }
 
-fn are_apart(track: Track, other: Track, reach: Int, allowance: F64 = 1e9) -> Bool {
-  var left = allowance
+fn are_apart(track: Track, other: Track, reach: Int, allowance: F64 = 16e9) -> Bool {
+  var left = Allowance(allowance)
   never_come_near(whole(track), whole(other), reach, edit left)
 }
 
@@ -37,7 +37,7 @@ test "one loop inside another is apart from it" {
 }
 
 test "it gives up when its allowance runs out" {
-  expect not are_apart(square(1000), square(900), 70, allowance: 200.0)
+  expect not are_apart(square(1000), square(900), 70, allowance: 3200.0)
 }
 
 test "the line across a gap isn't part of a route" {

@@ -119,18 +119,17 @@ spec fn is_possible(
   piece(other, theirs.first).start - piece(track, ours.last).end <= delay
     and delay <= piece(other, theirs.last).end - piece(track, ours.first).start
     and not sections_stay_apart(track, ours, other, theirs)
-    and any first: Leg {
-      any second: Leg {
-        is_among(first, samples_in(track, ours))
-          and is_among(second, samples_in(other, theirs))
-          and not stay_apart(first, second, reach(track, other))
-      }
-    }
 }
 
 proof fn leg_is_in_section(track: Track, section: Section, number: Size) {
   require section.first <= number <= section.last <= track.samples.size
   claim piece(track, section.first).start <= piece(track, number).start
   claim piece(track, number).end <= piece(track, section.last).end
-  claim is_among(piece(track, number).leg, samples_in(track, section))
+}
+
+proof fn legs_are_among_samples(track: Track, section: Section) {
+  require section.last <= track.samples.size
+  claim every number in section.first..=section.last {
+    is_among(track.known_leg(number), samples_in(track, section))
+  }
 }

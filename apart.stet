@@ -15,8 +15,9 @@ internal const unit = 1 << 30
 type Component = Int where -unit <= it <= unit
 internal data Direction { x: Component, y: Component, z: Component }
 
-// If this returns true, all of one path is more than `reach` from all of the other.
-internal fn are_far_apart(ours: [Sample], theirs: [Sample], reach: Int) -> Bool {
+// If this returns true, all of one path is more than `reach` from all of the other. False only
+// means that this wasn't shown.
+internal fn shown_apart_by_direction(ours: [Sample], theirs: [Sample], reach: Int) -> Bool {
   require not ours.is_empty(), not theirs.is_empty(), reach >= 0
   claim every first: Leg {
     every second: Leg {

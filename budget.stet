@@ -13,7 +13,7 @@ const grouped_leg = 16.0      // Each leg that grouping looks at takes a little 
 fn halving_cost(legs: F64) -> F64 { halving_step + legs }
 fn grouping_cost(legs: F64) -> F64 { grouping_step + grouped_leg * legs }
 
-// An amount of halving. Only this file can read it, so no answer can depend on it.
+// An amount of halving. Other files only pass it along.
 internal type Work { amount: F64 }
 
 internal const no_work = Work { amount: 0.0 }

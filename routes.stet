@@ -31,7 +31,7 @@ internal fn Route.new(track: Track, first: Size, last: Size) -> Route {
 // If this returns true, all of one route is more than `reach` from all of the other. False only
 // means that this wasn't shown, as when the allowance runs out.
 // allow(deep-input): `splits_left` limits the depth.
-internal fn never_come_near(
+internal fn shown_apart_by_place(
   ours: Route,
   theirs: Route,
   reach: Int,
@@ -64,9 +64,9 @@ internal fn never_come_near(
   // isn't in a back, so each of the other pairs is smaller than this one.
   (our_front, our_back) = ours.split(up, our_lowest + overlap / 2, our_lowest + overlap)
   (their_front, their_back) = theirs.split(down, their_lowest + overlap / 2, their_lowest + overlap)
-  never_come_near(our_front, their_front, reach, edit allowance, splits_left - 1)
-    and never_come_near(our_front, their_back, reach, edit allowance, splits_left - 1)
-    and never_come_near(our_back, their_front, reach, edit allowance, splits_left - 1)
+  shown_apart_by_place(our_front, their_front, reach, edit allowance, splits_left - 1)
+    and shown_apart_by_place(our_front, their_back, reach, edit allowance, splits_left - 1)
+    and shown_apart_by_place(our_back, their_front, reach, edit allowance, splits_left - 1)
 }
 
 fn Route.leg(self, index: Size) -> Leg {

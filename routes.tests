@@ -17,7 +17,7 @@ fn whole(track: Track) -> Route { Route(track, 0, track.samples.size) }
 
 fn are_apart(track: Track, other: Track, reach: Int, allowance: F64 = 16e9) -> Bool {
   var left = Allowance(allowance)
-  never_come_near(whole(track), whole(other), reach, edit left)
+  shown_apart_by_place(whole(track), whole(other), reach, edit left)
 }
 
 fn square(size: Int) -> Track {
@@ -51,7 +51,7 @@ fn scribble(edit rng: random.Rng, radius: Size) -> Track {
   through(places, radius)
 }
 
-// These tracks are too short for the search to try `never_come_near` itself.
+// These tracks are too short for the search to try `shown_apart_by_place` itself.
 test "routes that are apart never meet at any delay, and those well apart are found" (seed: u64) {
   var rng = random.new(seed)
   all = Run { first: -10_000_000, last: 10_000_000 }

@@ -78,7 +78,7 @@ proof fn too_close_is_meeting(track: Track, other: Track, delay: Delay) {
   }
 }
 
-// Sections can only meet if their times overlap, and their paths aren't far apart.
+// Sections can only meet if their times overlap, and their legs don't all stay apart.
 proof fn meeting_is_possible(
   track: Track,
   ours: Section,
@@ -125,11 +125,4 @@ proof fn leg_is_in_section(track: Track, section: Section, number: Size) {
   require section.first <= number <= section.last <= track.samples.size
   claim piece(track, section.first).start <= piece(track, number).start
   claim piece(track, number).end <= piece(track, section.last).end
-}
-
-proof fn legs_are_among_samples(track: Track, section: Section) {
-  require section.last <= track.samples.size
-  claim every number in section.first..=section.last {
-    is_among(track.known_leg(number), samples_in(track, section))
-  }
 }

@@ -83,7 +83,7 @@ pub fn Track.between(self, start: Duration, end: Duration, waits: Bool = false) 
   (first, last) = (earliest.clamp(start, end), latest.clamp(start, end))
   var samples: List<Sample> = [@sample_at(first)]
   if first < last {
-    samples.extend(@samples[@count_by(first)..@count_by(last - 1us)])
+    samples.extend(@samples[@reached_by(first.micros())..@reached_by(last.micros() - 1)])
     samples.push(@sample_at(last))
   }
 
@@ -96,13 +96,6 @@ pub fn Track.between(self, start: Duration, end: Duration, waits: Bool = false) 
   }
 }
 
-// How many samples are at or before `time`.
-fn Track.count_by(self, time: Duration) -> Size {
-  claim result == reached(self, time.micros())
-
-  @samples.partition_point(sample => sample.time <= time)
-}
-
 // The track's own sample at that time, or a new one where the thing is then.
 fn Track.sample_at(self, time: Duration) -> Sample fails CutError {
   claim fails == is_in_gap(self, instant(time.micros()))
@@ -113,7 +106,7 @@ fn Track.sample_at(self, time: Duration) -> Sample fails CutError {
     }
   }
 
-  leg = @leg(@count_by(time))
+  leg = @leg(@reached_by(time.micros()))
   Leg { from, to } = leg
   if time == from.time or from == to { return Sample { ..from, time } }
 

@@ -16,13 +16,17 @@ internal fn delayed_beside(track: Track, delay: Duration, other: Track) -> Track
     }
   }
 
+  // These are by the track's own clock. They needn't fit in a Duration.
+  arrival = other.samples[0].time.micros() - delay.micros()
+  departure = other.last_time().micros() - delay.micros()
+
   start = match other.before {
-    :absent => max(count_by(track, delay, other.samples[0].time) - 1, 0)
+    :absent => max(track.reached_by(arrival) - 1, 0)
     :parked => 0
   }
 
   end = match other.after {
-    :absent => min(count_by(track, delay, other.last_time()) + 1, track.samples.size)
+    :absent => min(track.reached_by(departure) + 1, track.samples.size)
     :parked => track.samples.size
   }
 
@@ -36,11 +40,4 @@ internal fn delayed_beside(track: Track, delay: Duration, other: Track) -> Track
   }
 
   part
-}
-
-// How many samples are at or before `time`, once they're delayed.
-fn count_by(track: Track, delay: Duration, time: Duration) -> Size {
-  claim result == reached(track, time.micros() - delay.micros())
-
-  track.samples.partition_point(sample => sample.time.micros() + delay.micros() <= time.micros())
 }

@@ -31,7 +31,7 @@ internal fn line_up(first: Track, second: Track) -> Timeline {
   last: Tick = shared.end.micros()
 
   var start: Tick = shared.start.micros()
-  var first_leg = leg_number_at(first, start), second_leg = leg_number_at(second, start)
+  var first_leg = first.reached_by(start), second_leg = second.reached_by(start)
   loop {
     invariant first_leg == reached(first, start) and second_leg == reached(second, start)
 
@@ -105,12 +105,6 @@ fn departure(track: Track, latest: Duration) -> Duration {
     :absent => track.last_time()
     :parked => latest
   }
-}
-
-fn leg_number_at(track: Track, time: Tick) -> Size {
-  claim result == reached(track, time)
-
-  track.samples.partition_point(sample => sample.time.micros() <= time)
 }
 
 // Returns when the leg ends, or `last` if that comes sooner.

@@ -186,6 +186,13 @@ spec fn is_shifted(original: Sample, delay: Duration, shifted: Sample) -> Bool {
 internal fn Track.last_sample(self) -> Sample { @samples[@samples.size - 1] }
 internal fn Track.last_time(self) -> Duration { @last_sample().time }
 
+// How many samples are at or before this time, in microseconds. That's also the number of its leg.
+internal fn Track.reached_by(self, tick: Int) -> Size {
+  claim result == reached(self, tick)
+
+  @samples.partition_point(sample => sample.time.micros() <= tick)
+}
+
 // Straight, steady motion between two samples. For a parked thing, the two are the same sample.
 internal data Leg { from: Sample, to: Sample }
 

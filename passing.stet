@@ -109,7 +109,7 @@ fn Passing.least(self, delay: Delay) -> Squared {
   start = max(@first.start + delay, @second.start)
   end = min(@first.end + delay, @second.end)
   apart = Separation(@first.leg, @second.leg, delay)
-  least = apart.least(start, end)
+  least = apart.least(start, end).squared
   proof {
     prove every time: Instant {
       if @shares(delay, time) { least.value().is_at_most(@squared(delay, time)) }

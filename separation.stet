@@ -25,6 +25,10 @@ internal type Squared { numerator: Integer, denominator: Integer }
 // A closest approach. Its distance is exact, and its time is rounded down.
 internal data Minimum { time: Tick, squared: Squared }
 
+// The least squared distance in a span, and which end of the span it's at. If that's none, it's at
+// the parabola's vertex, in between.
+internal data Least { squared: Squared, end: Int? }
+
 // Along one axis, the offset at tick t is base + rate t, divided by the durations of both legs.
 data Offset { base: Integer, rate: Integer }
 
@@ -96,13 +100,12 @@ internal fn Separation.minimum(self, start: Tick, end: Tick) -> Minimum {
   require start <= end
   claim every time: Instant {
     if time.is_in(start, end) { result.squared.value().is_at_most(@value(time)) }
-  } by {
-    least_is_least(self, start, end, time)
   }
 
   claim every time: Instant {
     if start <= time.tick < result.time { not @value(time).is_at_most(result.squared.value()) }
   } by {
+    // At an earlier tick the two are still closing, so it can't tie with the least.
     least_is_least(self, start, end, time)
     slope_rises(self, time.tick + 1, result.time)
   }
@@ -110,32 +113,31 @@ internal fn Separation.minimum(self, start: Tick, end: Tick) -> Minimum {
   claim @least_at(start, end).tick == result.time and @least_at(start, end).is_in(start, end)
   claim result.squared.value().equals(@value(@least_at(start, end)))
 
-  if @trend(start) >= 0 { return Minimum { time: start, squared: @at(start) } }
-  if @trend(end) <= 0 { return Minimum { time: end, squared: @at(end) } }
-
-  // The parabola's vertex is in between, at -b / a.
-  vertex = @b.neg().div_rem_floor(@a) else panic("the trend changes, so a isn't 0")
-  Minimum {
-    time: vertex.quotient.to_int() else panic("the vertex is between two ticks"),
-    squared: @at_vertex(),
-  }
+  least = @least(start, end)
+  Minimum { time: least.end else @vertex_tick(), squared: least.squared }
 }
 
-// Returns the minimum's distance without its time, which needn't then fit in a Tick.
-internal fn Separation.least(self, start: Int, end: Int) -> Squared {
+// This leaves out the vertex's time, which takes a division to find, and needn't fit in a Tick.
+internal fn Separation.least(self, start: Int, end: Int) -> Least {
   require start <= end
   claim every time: Instant {
-    if time.is_in(start, end) { result.value().is_at_most(@value(time)) }
+    if time.is_in(start, end) { result.squared.value().is_at_most(@value(time)) }
   } by {
     least_is_least(self, start, end, time)
   }
 
   claim @least_at(start, end).is_in(start, end)
-    and result.value().equals(@value(@least_at(start, end)))
+    and result.squared.value().equals(@value(@least_at(start, end)))
 
-  if @trend(start) >= 0 { return @at(start) }
-  if @trend(end) <= 0 { return @at(end) }
-  @at_vertex()
+  if @trend(start) >= 0 { return Least { squared: @at(start), end: start } }
+  if @trend(end) <= 0 { return Least { squared: @at(end), end } }
+  Least { squared: @at_vertex(), end: none }
+}
+
+// The parabola's vertex is at -b / a. This is only for one that's between two ticks.
+fn Separation.vertex_tick(self) -> Int {
+  vertex = @b.neg().div_rem_floor(@a) else panic("the trend changes, so a isn't 0")
+  vertex.quotient.to_int() else panic("the vertex is between two ticks")
 }
 
 fn Separation.at_vertex(self) -> Squared {

@@ -6,7 +6,10 @@
 part proofs/apart
 
 import ./meaning { Instant, Place, square, squared_between }
-import ./separation { along, place_on, scaled_square }
+import ./proofs/arithmetic {
+  mean_is_between, scaled_square, scaling_keeps_order, squaring_keeps_order,
+}
+import ./separation { along, place_on }
 import ./tracks { Leg, Sample }
 
 // The length of a Direction, or a little more.

@@ -14,11 +14,13 @@ import ./meaning {
   would_be_too_close, would_be_too_close_at,
 }
 import ./passing { Passing, piece }
-import ./proofs/stretches { is_same_place, leg_gives_place, same_distance }
+import ./proofs/arithmetic { is_transitive }
+import ./proofs/places { is_same_place, same_distance }
+import ./proofs/stretches { leg_gives_place }
 import ./proofs/waiting { among_samples }
 import ./runs { Delay, Run, Runs }
 import ./sections { Section, all_legs, sections_stay_apart, shown_apart }
-import ./separation { is_transitive, place_on }
+import ./separation { place_on }
 import ./tracks { Track, reach }
 
 // Returns the delays in the range at which `track` would be too close to `other`.

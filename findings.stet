@@ -3,8 +3,9 @@
 part proofs/findings
 
 import ./meaning { Instant, is_known, is_too_close, square, squared_distance }
+import ./proofs/arithmetic { is_transitive }
 import ./proofs/stretches { describes, legs_give_distance, minimum_decides, stretch_is_known }
-import ./separation { Minimum, Separation, is_transitive }
+import ./separation { Minimum, Separation }
 import ./timeline { Stretch, Tick }
 import ./tracks { Track, reach }
 

@@ -16,9 +16,10 @@ import ./meaning {
 }
 import ./overlap { delayed_beside }
 import ./parking { end_parked_too_close, start_parked_too_close }
+import ./proofs/arithmetic { is_transitive }
 import ./proofs/limits { distance_is_limited }
 import ./runs { Run }
-import ./separation { Minimum, is_transitive, max_distance }
+import ./separation { Minimum, max_distance }
 import ./timeline { are_separate, has_span, has_stretch, just_after, line_up }
 import ./tracks
 

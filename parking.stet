@@ -7,8 +7,8 @@ import ./meaning {
   is_in_contact, is_in_gap, is_present, last_tick, latest_tick, place_at, place_of, square,
   squared_between, squared_distance,
 }
-import ./proofs/stretches { is_same_place, same_distance }
-import ./separation { is_transitive }
+import ./proofs/arithmetic { is_transitive }
+import ./proofs/places { rests_at, same_distance, sample_gives_place }
 import ./tracks { Sample, Track, reach }
 
 internal fn start_parked_too_close(first: Track, second: Track) -> Bool {

@@ -6,9 +6,10 @@
 part proofs/passing
 
 import ./meaning { Fraction, Instant, square }
+import ./proofs/arithmetic { is_transitive }
 import ./proofs/convex { blend, blend_is_between, blend_is_below_line, lower_line_reaches }
 import ./runs { Delay, Run }
-import ./separation { Separation, Squared, is_transitive, line_reaches, squared_on }
+import ./separation { Separation, Squared, line_reaches, squared_on }
 import ./tracks { Leg, Track }
 
 // No delay moves a sample this far from 0, so it can stand for the end of a parked thing's wait.

@@ -9,11 +9,11 @@ import ./meaning {
 }
 import ./nearmiss { Encounter, Report, Track, chart_delays, compare, first_clear_delay, is_clear }
 import ./parking { end_parked_too_close, start_parked_too_close }
+import ./proofs/arithmetic { is_transitive }
 import ./proofs/parts { follows_track }
+import ./proofs/places { is_same_place, same_distance }
 import ./proofs/reports { being_right_is_mutual, is_right, same_report }
-import ./proofs/stretches { is_exactly, is_same_place, same_distance }
 import ./proofs/waiting { delay_means_delayed }
-import ./separation { is_transitive }
 import ./timeline { has_span }
 
 // Being clear in the shared time is enough, even for things that are parked for ever: whenever both

@@ -7,6 +7,7 @@ part proofs/separation
 
 import big { Integer }
 import ./meaning { Fraction, Instant, Place, instant, square, squared_between }
+import ./proofs/arithmetic { is_transitive, scaled_square }
 import ./runs { Delay }
 import ./timeline { Tick }
 import ./tracks { Coordinate, Leg }

@@ -16,13 +16,7 @@ proof fn height_is_between(direction: Direction, leg: Leg, time: Instant, limit:
   claim if from <= limit and to <= limit { direction.scaled_height(place) <= limit * place.parts }
 
   done = (time.tick - leg.from.time.micros()) * time.parts + time.part
-  if leg.from != leg.to { mean_is_between(from, to, done, place.parts, limit) }
-}
-
-proof fn mean_is_between(from: Int, to: Int, done: Int, whole: Int, limit: Int) {
-  require 0 <= done <= whole
-  claim if limit <= from and limit <= to { limit * whole <= from * (whole - done) + to * done }
-  claim if from <= limit and to <= limit { from * (whole - done) + to * done <= limit * whole }
+  if leg.from != leg.to { mean_is_between(from, to, done, place.parts, limit, limit) }
 }
 
 proof fn heights_keep_apart(
@@ -93,11 +87,6 @@ proof fn places_are_apart(
   squaring_keeps_order(reach * unit * offset.parts, direction.scaled_height(offset))
 }
 
-proof fn squaring_keeps_order(low: Int, high: Int) {
-  require 0 <= low < high
-  claim low * low < high * high
-}
-
 // This is the Cauchy-Schwarz inequality. What's left over is the square of the cross product.
 proof fn height_is_at_most_length(direction: Direction, place: Place) {
   require direction.is_short()
@@ -114,9 +103,4 @@ proof fn height_is_at_most_length(direction: Direction, place: Place) {
   // That gives the inequality for the direction's own length, which is at most `unit`.
   prove height * height <= (x * x + y * y + z * z) * squared
   scaling_keeps_order(x * x + y * y + z * z, unit * unit, squared)
-}
-
-proof fn scaling_keeps_order(low: Int, high: Int, scale: Int) {
-  require low <= high, scale >= 0
-  claim low * scale <= high * scale
 }

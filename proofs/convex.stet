@@ -1,9 +1,10 @@
 // Lemmas to show that the squared distance between two legs is convex in the time and the delay.
 
 import ../meaning { Fraction, Instant, Place, square, squared_between }
-import ../separation { along, is_transitive, line_reaches, place_on, scaled_square, squared_on }
+import ../separation { along, line_reaches, place_on, squared_on }
 import ../tracks { Leg }
-import ./stretches { squared_length }
+import ./arithmetic { is_transitive, scaled_square }
+import ./places { squared_length }
 
 spec fn count(time: Instant) -> Int { time.tick * time.parts + time.part }
 

@@ -5,6 +5,7 @@ import ../meaning {
 }
 import ../separation { max_distance }
 import ../tracks { Track }
+import ./arithmetic { mean_is_between, squaring_keeps_limit }
 
 // The limit on a Coordinate, in a Length's units.
 const max_coordinate = 1_000_000_000_000_000_000
@@ -31,15 +32,10 @@ proof fn stays_in_range(track: Track, time: Instant) {
     (from, to) = (track.samples[next - 1], track.samples[next])
     whole = (tick_of(track, next) - tick_of(track, next - 1)) * time.parts
     done = (time.tick - tick_of(track, next - 1)) * time.parts + time.part
-    mean_is_in_range(from.x.units, to.x.units, done, whole)
-    mean_is_in_range(from.y.units, to.y.units, done, whole)
-    mean_is_in_range(from.z.units, to.z.units, done, whole)
+    mean_is_between(from.x.units, to.x.units, done, whole, -max_coordinate, max_coordinate)
+    mean_is_between(from.y.units, to.y.units, done, whole, -max_coordinate, max_coordinate)
+    mean_is_between(from.z.units, to.z.units, done, whole, -max_coordinate, max_coordinate)
   }
-}
-
-proof fn mean_is_in_range(from: Int, to: Int, done: Int, whole: Int) {
-  require from.abs() <= max_coordinate, to.abs() <= max_coordinate, 0 <= done <= whole
-  claim -max_coordinate * whole <= from * (whole - done) + to * done <= max_coordinate * whole
 }
 
 proof fn places_are_near(p: Place, q: Place) {
@@ -60,9 +56,4 @@ proof fn axis_is_limited(p: Int, p_parts: Int, q: Int, q_parts: Int) {
   claim offset * offset <= limit * limit
 
   squaring_keeps_limit(offset, limit)
-}
-
-proof fn squaring_keeps_limit(n: Int, limit: Int) {
-  require -limit <= n <= limit
-  claim n * n <= limit * limit
 }

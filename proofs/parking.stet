@@ -1,16 +1,5 @@
 part of parking
 
-// The time is at or beyond one end of the track, and this is the sample at that end.
-spec fn rests_at(track: Track, time: Instant, sample: Sample) -> Bool {
-  (time.is_by(first_tick(track)) and sample == track.samples[0])
-    or (time.is_from(last_tick(track)) and sample == track.samples[track.samples.size - 1])
-}
-
-internal proof fn sample_gives_place(track: Track, time: Instant, sample: Sample) {
-  require rests_at(track, time, sample)
-  claim is_same_place(place_at(track, time), place_of(sample)) and not is_in_gap(track, time)
-}
-
 // While both things rest at these samples, they're too close exactly when the samples are.
 proof fn samples_give_distance(first: Track, second: Track, p: Sample, q: Sample) {
   spec resting = squared_between(place_of(p), place_of(q))

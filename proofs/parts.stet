@@ -5,7 +5,7 @@ import ../meaning {
   is_within_half, last_tick, place_at, place_between, place_of, reached, tick_of,
 }
 import ../tracks { Sample, Track }
-import ./stretches { is_exactly, is_same_place }
+import ./places { is_exactly, is_same_place }
 
 // This follows from what `between` claims of its part.
 pub spec fn is_cut_from(part: Track, track: Track, start: Int, end: Int) -> Bool {

@@ -6,8 +6,8 @@ import ../meaning {
   latest_tick, square, squared_distance,
 }
 import ../nearmiss { Approach, Encounter, Report, Span, Track }
-import ../separation { is_transitive }
 import ../timeline { are_separate, has_span, just_after }
+import ./arithmetic { is_transitive }
 
 // This gathers the claims on `compare`.
 pub spec fn is_right(first: Track, second: Track, report: Report) -> Bool {

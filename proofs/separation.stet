@@ -130,10 +130,6 @@ proof fn slope_rises(apart: Separation, earlier: Int, later: Int) {
   claim if earlier <= later { apart.slope(earlier) <= apart.slope(later) }
 }
 
-internal proof fn is_transitive(low: Fraction, middle: Fraction, high: Fraction) {
-  claim if low.is_at_most(middle) and middle.is_at_most(high) { low.is_at_most(high) }
-}
-
 proof fn far_before_entry(apart: Separation, reach: Int, start: Int, entry: Int, time: Instant) {
   claim if not apart.value(instant(start)).is_at_most(square(reach))
       and apart.slope(entry) <= 0
@@ -174,12 +170,6 @@ proof fn squares_expand(
   claim squared_between(p, q).numerator
     == (dot(rate, rate) * n * n + 2 * dot(base, rate) * n * d + dot(base, base) * d * d) * d * d
   claim squared_between(p, q).denominator == durations * durations * d * d * d * d
-}
-
-internal proof fn scaled_square(n: Int, scale: Int) {
-  require scale >= 0
-  claim n * n * scale >= 0
-  claim if n != 0 and scale > 0 { n * n * scale > 0 }
 }
 
 proof fn rise_is_positive(a: Int, slope: Int, step: Int, d: Int) {

@@ -4,9 +4,11 @@ import ../meaning {
   Fraction, Instant, Place, instant, is_in_gap, is_known, is_within, place_at, place_between,
   reached, square, squared_between, squared_distance, tick_of,
 }
-import ../separation { Minimum, Separation, is_transitive, place_on }
+import ../separation { Minimum, Separation, place_on }
 import ../timeline { Stretch, just_after, stays_on_leg }
 import ../tracks { Leg, Sample, Track }
+import ./arithmetic { is_transitive }
+import ./places { is_exactly, is_same_place, same_distance, same_sample }
 
 // Throughout the stretch, the positions are known and the quadratic gives their distance.
 pub spec fn describes(apart: Separation, first: Track, second: Track, stretch: Stretch) -> Bool {
@@ -16,12 +18,6 @@ pub spec fn describes(apart: Separation, first: Track, second: Track, stretch: S
         and apart.value(time).equals(squared_distance(first, second, time))
     }
   }
-}
-
-pub spec fn is_same_place(p: Place, q: Place) -> Bool {
-  p.x * q.parts == q.x * p.parts
-    and p.y * q.parts == q.y * p.parts
-    and p.z * q.parts == q.z * p.parts
 }
 
 // A leg gives the track's position up to its very end, where the next leg starts from that sample.
@@ -40,17 +36,6 @@ pub proof fn leg_gives_place(track: Track, leg: Size, start: Int, end: Int, time
   }
 }
 
-pub spec fn is_exactly(place: Place, sample: Sample) -> Bool {
-  place.x == sample.x.units * place.parts
-    and place.y == sample.y.units * place.parts
-    and place.z == sample.z.units * place.parts
-}
-
-proof fn same_sample(p: Place, q: Place, sample: Sample) {
-  require is_exactly(p, sample), is_exactly(q, sample)
-  claim is_same_place(p, q)
-}
-
 proof fn at_end_of_leg(leg: Leg, time: Instant) {
   require leg.from == leg.to or (leg.from.time < leg.to.time and time.is_on(leg.to.time.micros()))
   claim is_exactly(place_on(leg, time), leg.to)
@@ -59,32 +44,6 @@ proof fn at_end_of_leg(leg: Leg, time: Instant) {
 proof fn inside_leg(leg: Leg, time: Instant) {
   require leg.from.time < leg.to.time
   claim place_on(leg, time) == place_between(leg.from, leg.to, time)
-}
-
-// The distance doesn't depend on how a place's fractions are written.
-pub proof fn same_distance(p: Place, other_p: Place, q: Place, other_q: Place) {
-  require is_same_place(p, other_p), is_same_place(q, other_q)
-  claim squared_between(p, q).equals(squared_between(other_p, other_q))
-
-  same_length(difference(p, q), difference(other_p, other_q))
-}
-
-spec fn difference(p: Place, q: Place) -> Place {
-  Place {
-    x: p.x * q.parts - q.x * p.parts,
-    y: p.y * q.parts - q.y * p.parts,
-    z: p.z * q.parts - q.z * p.parts,
-    parts: p.parts * q.parts,
-  }
-}
-
-pub spec fn squared_length(p: Place) -> Fraction {
-  Fraction { numerator: p.x * p.x + p.y * p.y + p.z * p.z, denominator: p.parts * p.parts }
-}
-
-proof fn same_length(p: Place, q: Place) {
-  require is_same_place(p, q)
-  claim squared_length(p).equals(squared_length(q))
 }
 
 pub proof fn legs_give_distance(

@@ -5,10 +5,9 @@ import ../meaning {
   last_tick, place_at, reached, square, squared_between, would_be_too_close, would_be_too_close_at,
   would_be_unknown, would_be_unknown_at,
 }
-import ../parking { sample_gives_place }
-import ../separation { is_transitive }
 import ../tracks { Track }
-import ./stretches { is_same_place, same_distance }
+import ./arithmetic { is_transitive }
+import ./places { is_same_place, same_distance, sample_gives_place }
 
 // The two times are the same, or both are in the wait at one end.
 spec fn is_like(track: Track, time: Instant, other: Instant) -> Bool {

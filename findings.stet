@@ -6,7 +6,7 @@ import ./meaning { Instant, is_known, is_too_close, square, squared_distance }
 import ./proofs/arithmetic { is_transitive }
 import ./proofs/stretches { describes, legs_give_distance, minimum_decides, stretch_is_known }
 import ./separation { Minimum, Separation }
-import ./timeline { Stretch, Tick }
+import ./timeline { Stretch, Tick, are_in_order, has_stretch }
 import ./tracks { Track, reach }
 
 // An encounter whose closest approach isn't rounded yet.
@@ -14,8 +14,30 @@ internal data Spell { start: Tick, end: Tick, closest: Minimum }
 
 internal data Findings { spells: List<Spell>, closest: Minimum? }
 
+internal fn solve_stretches(first: Track, second: Track, stretches: [Stretch]) -> Findings {
+  proved require are_in_order(stretches), every stretch in stretches { stretch.fits(first, second) }
+  proved require every time: Instant {
+    if is_known(first, second, time) { has_stretch(stretches, time) }
+  }
+
+  claim result.are_true(first, second) and result.are_complete(first, second)
+
+  var found = Findings { spells: [], closest: none }
+  for index, stretch in stretches {
+    // What's been found is true, and nothing in the stretches so far has been left out.
+    invariant found.are_true(first, second)
+    invariant every time: Instant {
+      if has_stretch(stretches[..index], time) { found.account_for(first, second, time) }
+    }
+
+    found.add(first, second, stretch)
+  }
+
+  found
+}
+
 // Stretches have to be added in order of time.
-internal fn Findings.add(edit self, first: Track, second: Track, stretch: Stretch) {
+fn Findings.add(edit self, first: Track, second: Track, stretch: Stretch) {
   proved require stretch.fits(first, second), @are_true(first, second), @end_by(stretch.start)
   claim @are_true(first, second) and @end_by(stretch.end)
   claim every time: Instant {
@@ -98,7 +120,13 @@ internal spec fn Findings.are_true(self, first: Track, second: Track) -> Bool {
     and if @closest is some(minimum) { is_reached(first, second, minimum) } else { true }
 }
 
-internal spec fn Findings.end_by(self, tick: Int) -> Bool {
+internal spec fn Findings.are_complete(self, first: Track, second: Track) -> Bool {
+  every time: Instant {
+    if is_known(first, second, time) { @account_for(first, second, time) }
+  }
+}
+
+spec fn Findings.end_by(self, tick: Int) -> Bool {
   (@spells.is_empty() or @spells[@spells.size - 1].end <= tick)
     and if @closest is some(minimum) { minimum.time <= tick } else { true }
 }

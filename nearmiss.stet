@@ -7,7 +7,7 @@ part proofs/nearmiss
 import ./blocks { are_in_order, find_blocks, lists_all, windows_between }
 import ./findings {
   Findings, Spell, is_below, is_close_during, is_least, is_reached, is_reached_at, meets_in,
-  spell_has_its_least,
+  solve_stretches, spell_has_its_least,
 }
 import ./meaning {
   Instant, earliest_tick, instant, is_always_close_from, is_always_close_until, is_closest,
@@ -20,7 +20,7 @@ import ./proofs/arithmetic { is_transitive }
 import ./proofs/limits { distance_is_limited }
 import ./runs { Run }
 import ./separation { Minimum, max_distance }
-import ./timeline { are_separate, has_span, has_stretch, just_after, line_up }
+import ./timeline { are_separate, has_span, just_after, line_up }
 import ./tracks
 
 pub type Length = tracks.Length
@@ -68,71 +68,35 @@ pub data Report {
 // latest. If both are parked beyond that, an encounter that's under way there is marked as having
 // no start or no end. The order of the tracks makes no difference.
 pub fn compare(first: Track, second: Track) -> Report {
-  // No encounter is missed, invented or split.
-  claim every time: Instant {
-    if is_too_close(first, second, time) {
-      any listed in result.encounters { time.is_in(listed.start.micros(), listed.end.micros()) }
-    }
-  }
+  // Only one report meets these three, which are spelled out at the end of this file.
+  claim are_right_encounters(first, second, result.encounters)
+  claim are_right_gaps(first, second, result.unknown)
+  claim is_right_closest(first, second, result.closest)
 
-  claim every listed in result.encounters { listed.happens(first, second) }
-  claim every i in 1..result.encounters.size {
-    result.encounters[i - 1].end < result.encounters[i].start
-  }
-
-  claim every listed in result.encounters {
-    earliest_tick(first, second) <= listed.start.micros()
-      and listed.end.micros() <= latest_tick(first, second)
-  } by {
-    stays_between_samples(first, second, listed)
-  }
-
-  // An encounter is marked exactly when it has no start or no end, which only the outermost can.
-  claim every listed in result.encounters { listed.has_right_marks(first, second) }
+  // Encounters stop at the outermost samples, and only the first and the last can be marked.
+  claim every listed in result.encounters { listed.is_among_samples(first, second) }
   claim every i in 1..result.encounters.size {
     not result.encounters[i - 1].has_no_end and not result.encounters[i].has_no_start
   }
 
-  // The unknown spans hold the gaps and nothing else, in order, with none repeated or split.
-  claim every time: Instant {
-    if is_unknown(first, second, time) { has_span(result.unknown, time) }
-  }
-
-  claim every span in result.unknown { span.is_gap(first, second) }
-  claim are_separate(first, second, result.unknown)
-
-  // The closest approach happens, and nothing that's known is closer by a whole millionth.
-  claim if result.closest is some(least) { least.happens(first, second) }
-  claim every time: Instant {
-    if is_known(first, second, time) {
-      result.closest is some(least) and not is_within(first, second, time, least.distance.units - 1)
-    }
-  }
-
-  // Each closest approach is the least before it's rounded, and a tie goes to the earliest.
-  claim if result.closest is some(least) {
-    least.is_closest_in(first, second, earliest_tick(first, second), latest_tick(first, second))
-  }
-
-  claim every listed in result.encounters {
-    listed.closest.is_closest_in(first, second, listed.start.micros(), listed.end.micros())
-  }
+  claim nothing_is_closer(first, second, result.closest)
 
   // The only recursion is in the library that multiplies and divides big integers.
   claim never panics except ["deep recursion"]
   claim terminates
 
   times = line_up(first, second)
-  var found = Findings { spells: [], closest: none }
-  for index, stretch in times.known {
-    // What's been found is true, and nothing in the stretches so far has been left out.
-    invariant found.are_true(first, second)
-    invariant every time: Instant {
-      if has_stretch(times.known[..index], time) { found.account_for(first, second, time) }
-    }
+  found = solve_stretches(first, second, times.known)
+  var encounters = rounded_encounters(found, first, second)
+  mark_endless(edit encounters, first, second)
+  Report { closest: rounded_closest(found, first, second), encounters, unknown: times.unknown }
+}
 
-    found.add(first, second, stretch)
-  }
+// The tracks are only here for the claims.
+fn rounded_closest(found: Findings, first: Track, second: Track) -> Approach? {
+  proved require found.are_true(first, second), found.are_complete(first, second)
+  claim is_right_closest(first, second, result)
+  claim nothing_is_closer(first, second, result)
 
   proof findings_are_in_range(first, second, found)
   closest = found.closest.map(approach)
@@ -142,21 +106,31 @@ pub fn compare(first: Track, second: Track) -> Report {
     rounding_keeps_least(first, second, exact, rounded, start, end)
   }
 
-  var encounters = found.spells.map(encounter)
-  prove every i, listed in encounters { listed.happens(first, second) } by {
-    rounding_keeps_approach(first, second, found.spells[i].closest, listed.closest)
-  }
+  closest
+}
 
-  prove every i, listed in encounters {
-    listed.closest.is_closest_in(first, second, listed.start.micros(), listed.end.micros())
-  } by {
+// None of these is marked yet. The tracks are only here for the claims.
+fn rounded_encounters(found: Findings, first: Track, second: Track) -> List<Encounter> {
+  proved require found.are_true(first, second), found.are_complete(first, second)
+  claim are_the_encounters(first, second, result)
+  claim every listed in result { not listed.has_no_start and not listed.has_no_end }
+  claim every i, listed in result { listed.has_right_closest(first, second) } by {
     spell = found.spells[i]
     spell_has_its_least(first, second, found, i)
     rounding_keeps_least(first, second, spell.closest, listed.closest, spell.start, spell.end)
   }
 
-  mark_endless(edit encounters, first, second)
-  Report { closest, encounters, unknown: times.unknown }
+  claim every listed in result { listed.is_among_samples(first, second) } by {
+    stays_between_samples(first, second, listed)
+  }
+
+  proof findings_are_in_range(first, second, found)
+  encounters = found.spells.map(encounter)
+  prove every i, listed in encounters { listed.happens(first, second) } by {
+    rounding_keeps_approach(first, second, found.spells[i].closest, listed.closest)
+  }
+
+  encounters
 }
 
 fn approach(minimum: Minimum) -> Approach {
@@ -311,6 +285,61 @@ pub fn chart_delays(track: Track, others: [Track], earliest: Duration, latest: D
 
 // The claims above are written in terms of meaning.stet and these definitions.
 
+internal spec fn are_right_encounters(
+  first: Track,
+  second: Track,
+  encounters: [Encounter],
+) -> Bool {
+  are_the_encounters(first, second, encounters)
+    and every listed in encounters { is_right_encounter(first, second, listed) }
+}
+
+// No encounter is missed, invented or split.
+spec fn are_the_encounters(first: Track, second: Track, encounters: [Encounter]) -> Bool {
+  (every time: Instant {
+    if is_too_close(first, second, time) {
+      any listed in encounters { time.is_in(listed.start.micros(), listed.end.micros()) }
+    }
+  })
+    and (every listed in encounters { listed.happens(first, second) })
+    and every later in 0..encounters.size {
+      every earlier in 0..later { encounters[earlier].end < encounters[later].start }
+    }
+}
+
+internal spec fn is_right_encounter(first: Track, second: Track, listed: Encounter) -> Bool {
+  listed.happens(first, second)
+    and listed.has_right_marks(first, second)
+    and listed.has_right_closest(first, second)
+}
+
+// The unknown spans hold the gaps and nothing else, in order, with none repeated or split.
+internal spec fn are_right_gaps(first: Track, second: Track, spans: [Span]) -> Bool {
+  (every time: Instant {
+    if is_unknown(first, second, time) { has_span(spans, time) }
+  })
+    and (every span in spans { span.is_gap(first, second) })
+    and are_separate(first, second, spans)
+}
+
+// The closest approach is the least before it's rounded, and a tie goes to the earliest.
+internal spec fn is_right_closest(first: Track, second: Track, closest: Approach?) -> Bool {
+  if closest is some(least) {
+    least.is_closest_in(first, second, earliest_tick(first, second), latest_tick(first, second))
+  } else {
+    every time: Instant { not is_known(first, second, time) }
+  }
+}
+
+// Nothing that's known is closer by a whole millionth.
+spec fn nothing_is_closer(first: Track, second: Track, closest: Approach?) -> Bool {
+  every time: Instant {
+    if is_known(first, second, time) {
+      closest is some(least) and not is_within(first, second, time, least.distance.units - 1)
+    }
+  }
+}
+
 spec fn is_blocked(track: Track, others: [Track], delay: Duration) -> Bool {
   track.delayed(delay) returns delayed and any other in others { not stays_clear(delayed, other) }
 }
@@ -348,6 +377,15 @@ internal spec fn Encounter.happens(self, first: Track, second: Track) -> Bool {
     and every tick in @start.micros()..@end.micros() { is_close_during(first, second, tick) }
 }
 
+spec fn Encounter.is_among_samples(self, first: Track, second: Track) -> Bool {
+  earliest_tick(first, second) <= @start.micros() and @end.micros() <= latest_tick(first, second)
+}
+
+spec fn Encounter.has_right_closest(self, first: Track, second: Track) -> Bool {
+  @closest.is_closest_in(first, second, @start.micros(), @end.micros())
+}
+
+// It's marked exactly when it has no start or no end.
 internal spec fn Encounter.has_right_marks(self, first: Track, second: Track) -> Bool {
   @has_no_start == is_always_close_until(first, second, @start.micros())
     and @has_no_end == is_always_close_from(first, second, @end.micros())

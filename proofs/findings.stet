@@ -86,9 +86,7 @@ proof fn closer_is_below(first: Track, second: Track, earlier: Minimum, later: M
 // A spell's minimum is below its instants that are too close, and the rest are farther still.
 internal proof fn spell_has_its_least(first: Track, second: Track, found: Findings, index: Int) {
   require found.are_true(first, second), 0 <= index < found.spells.size
-  require every time: Instant {
-    if is_known(first, second, time) { found.account_for(first, second, time) }
-  }
+  require found.are_complete(first, second)
 
   spec spell = found.spells[index]
   spec least = spell.closest.squared.value()

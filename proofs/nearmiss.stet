@@ -80,19 +80,6 @@ proof fn reached_is_in_range(first: Track, second: Track, minimum: Minimum) {
   }
 }
 
-// No encounter is missed, invented or split.
-spec fn are_the_encounters(first: Track, second: Track, encounters: [Encounter]) -> Bool {
-  (every time: Instant {
-    if is_too_close(first, second, time) {
-      any listed in encounters { time.is_in(listed.start.micros(), listed.end.micros()) }
-    }
-  })
-    and (every listed in encounters { listed.happens(first, second) })
-    and every later in 0..encounters.size {
-      every earlier in 0..later { encounters[earlier].end < encounters[later].start }
-    }
-}
-
 // The two aren't too close just before an encounter, unless it starts at the earliest sample.
 proof fn only_first_has_no_start(first: Track, second: Track, encounters: [Encounter], i: Int) {
   require are_the_encounters(first, second, encounters), 0 <= i < encounters.size

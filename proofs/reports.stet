@@ -5,49 +5,18 @@ import ../meaning {
   Instant, earliest_tick, instant, is_closest, is_known, is_too_close, is_unknown, is_within,
   latest_tick, square, squared_distance,
 }
-import ../nearmiss { Approach, Encounter, Report, Span, Track }
-import ../timeline { are_separate, has_span, just_after }
+import ../nearmiss {
+  Approach, Encounter, Report, Span, Track, are_right_encounters, are_right_gaps, is_right_closest,
+  is_right_encounter,
+}
+import ../timeline { just_after }
 import ./arithmetic { is_transitive }
 
-// This gathers the claims on `compare`.
+// This gathers the first three claims on `compare`.
 pub spec fn is_right(first: Track, second: Track, report: Report) -> Bool {
   is_right_closest(first, second, report.closest)
     and are_right_encounters(first, second, report.encounters)
     and are_right_gaps(first, second, report.unknown)
-}
-
-spec fn is_right_closest(first: Track, second: Track, closest: Approach?) -> Bool {
-  if closest is some(least) {
-    least.is_closest_in(first, second, earliest_tick(first, second), latest_tick(first, second))
-  } else {
-    every time: Instant { not is_known(first, second, time) }
-  }
-}
-
-spec fn are_right_encounters(first: Track, second: Track, encounters: [Encounter]) -> Bool {
-  (every time: Instant {
-    if is_too_close(first, second, time) {
-      any listed in encounters { time.is_in(listed.start.micros(), listed.end.micros()) }
-    }
-  })
-    and (every listed in encounters { is_right_encounter(first, second, listed) })
-    and every later in 0..encounters.size {
-      every earlier in 0..later { encounters[earlier].end < encounters[later].start }
-    }
-}
-
-spec fn is_right_encounter(first: Track, second: Track, listed: Encounter) -> Bool {
-  listed.happens(first, second)
-    and listed.has_right_marks(first, second)
-    and listed.closest.is_closest_in(first, second, listed.start.micros(), listed.end.micros())
-}
-
-spec fn are_right_gaps(first: Track, second: Track, spans: [Span]) -> Bool {
-  (every time: Instant {
-    if is_unknown(first, second, time) { has_span(spans, time) }
-  })
-    and (every span in spans { span.is_gap(first, second) })
-    and are_separate(first, second, spans)
 }
 
 pub proof fn same_report(first: Track, second: Track, one: Report, other: Report) {

@@ -3,7 +3,7 @@
 import ./collisions { too_close_delays }
 import ./gaps { unknown_delays }
 import ./meaning { would_be_too_close, would_be_unknown }
-import ./proofs/waiting { late_delays_agree }
+import ./proofs/delays { late_delays_agree }
 import ./runs { Delay, Run, Runs, run_is_whole }
 import ./timeline { Tick }
 import ./tracks { Track }
@@ -98,7 +98,7 @@ fn blocks_by(track: Track, other: Track, index: Size, reason: Reason, range: Run
 
 fn blocked_delays(track: Track, other: Track, reason: Reason, range: Run) -> Runs {
   claim every delay: Int {
-    result.has(delay) == (range.has(delay) and rules_out(other, track, delay, reason))
+    result.has(delay) == (range.has(delay) and is_ruled_out(track, other, delay, reason))
   }
 
   match reason {
@@ -109,13 +109,13 @@ fn blocked_delays(track: Track, other: Track, reason: Reason, range: Run) -> Run
 
 // Returns true if `other` rules out every delay after `latest`, however large.
 fn blocks_all_after(track: Track, other: Track, reason: Reason, latest: Tick) -> Bool {
-  claim result == rules_out_all_after(other, track, latest, reason)
+  claim result == is_ruled_out_after(track, other, latest, reason)
 
   // From here on, the track starts after the other one's last sample, so all delays are alike.
   horizon = max(other.last_time().micros() - track.samples[0].time.micros(), latest) + 1
   prove every later: Ticks {
-    if later.count >= horizon and rules_out(other, track, horizon, reason) {
-      rules_out(other, track, later.count, reason)
+    if later.count >= horizon and is_ruled_out(track, other, horizon, reason) {
+      is_ruled_out(track, other, later.count, reason)
     }
   } by {
     late_delays_agree(track, other, horizon, later.count)
@@ -126,7 +126,7 @@ fn blocks_all_after(track: Track, other: Track, reason: Reason, latest: Tick) ->
   // Looking twice as far each time finds a nearby opening without charting all that's beyond it.
   var checked: Delay = latest
   while checked < horizon {
-    invariant every delay in latest + 1..=checked { rules_out(other, track, delay, reason) }
+    invariant every delay in latest + 1..=checked { is_ruled_out(track, other, delay, reason) }
     decreases horizon - checked
 
     next = Run { first: checked + 1, last: min(checked + (checked - latest) + first_look, horizon) }
@@ -139,9 +139,9 @@ fn blocks_all_after(track: Track, other: Track, reason: Reason, latest: Tick) ->
 
 fn blocks_all(track: Track, other: Track, reason: Reason, delays: Run) -> Bool {
   claim result
-    == every delay in delays.first..=delays.last { rules_out(other, track, delay, reason) }
+    == every delay in delays.first..=delays.last { is_ruled_out(track, other, delay, reason) }
   claim if not result {
-    not rules_out_all_after(other, track, delays.first - 1, reason)
+    not is_ruled_out_after(track, other, delays.first - 1, reason)
   }
 
   blocked_delays(track, other, reason, delays).trim(delays) is none
@@ -178,7 +178,7 @@ spec fn fits_durations(range: Run) -> Bool { -(1 << 60) <= range.first and range
 internal spec fn Window.has(self, delay: Int) -> Bool { @first.micros() <= delay <= @last.micros() }
 internal spec fn Block.has(self, delay: Int) -> Bool { @first.micros() <= delay <= @last.micros() }
 
-internal spec fn rules_out(other: Track, track: Track, delay: Int, reason: Reason) -> Bool {
+internal spec fn is_ruled_out(track: Track, other: Track, delay: Int, reason: Reason) -> Bool {
   match reason {
     :too_close => would_be_too_close(track, delay, other)
     :unknown => would_be_unknown(track, delay, other)
@@ -188,14 +188,14 @@ internal spec fn rules_out(other: Track, track: Track, delay: Int, reason: Reaso
 // Unlike an Int in a claim, this isn't limited to 64 bits.
 internal spec data Ticks { count: Int }
 
-internal spec fn rules_out_all_after(
-  other: Track,
+internal spec fn is_ruled_out_after(
   track: Track,
+  other: Track,
   latest: Int,
   reason: Reason,
 ) -> Bool {
   every later: Ticks {
-    if later.count > latest { rules_out(other, track, later.count, reason) }
+    if later.count > latest { is_ruled_out(track, other, later.count, reason) }
   }
 }
 
@@ -210,10 +210,10 @@ internal spec fn Block.is_right(
 ) -> Bool {
   (first, last) = (@first.micros(), @last.micros())
   earliest <= first <= last <= latest
-    and (every delay in first..=last { rules_out(other, track, delay, @reason) })
-    and (first == earliest or not rules_out(other, track, first - 1, @reason))
-    and (last == latest or not rules_out(other, track, last + 1, @reason))
-    and @has_no_end == (last == latest and rules_out_all_after(other, track, latest, @reason))
+    and (every delay in first..=last { is_ruled_out(track, other, delay, @reason) })
+    and (first == earliest or not is_ruled_out(track, other, first - 1, @reason))
+    and (last == latest or not is_ruled_out(track, other, last + 1, @reason))
+    and @has_no_end == (last == latest and is_ruled_out_after(track, other, latest, @reason))
 }
 
 // Each delay in the range that the track at `index` rules out for this reason has such a block.
@@ -227,7 +227,7 @@ internal spec fn lists_all(
   latest: Int,
 ) -> Bool {
   every delay in earliest..=latest {
-    if rules_out(other, track, delay, reason) {
+    if is_ruled_out(track, other, delay, reason) {
       any block in blocks {
         block.other == index and block.reason == reason and block.has(delay)
       }

@@ -17,7 +17,7 @@ import ./passing { Passing, piece }
 import ./proofs/arithmetic { is_transitive }
 import ./proofs/places { is_same_place, same_distance }
 import ./proofs/stretches { leg_gives_place }
-import ./proofs/waiting { among_samples }
+import ./proofs/delays { among_samples }
 import ./runs { Delay, Run, Runs }
 import ./sections { Section, all_legs, sections_stay_apart, shown_apart }
 import ./separation { place_on }

@@ -67,15 +67,15 @@ fn Findings.add(edit self, first: Track, second: Track, stretch: Stretch) {
   if is_new_closest(minimum, @closest) { @closest = minimum }
 }
 
-// An encounter that spans samples is found a stretch at a time, and each part touches the last.
-fn add_or_extend(edit spells: List<Spell>, take part: Spell) {
-  claim spells == joined(old spells, old part)
+// An encounter that spans samples is found a stretch at a time, and each spell touches the last.
+fn add_or_extend(edit spells: List<Spell>, take next: Spell) {
+  claim spells == joined(old spells, old next)
 
-  if edit spells.last() is some(latest) and latest.end == part.start {
-    latest.end = part.end
-    if part.closest.squared.is_less_than(latest.closest.squared) { latest.closest = part.closest }
+  if edit spells.last() is some(latest) and latest.end == next.start {
+    latest.end = next.end
+    if next.closest.squared.is_less_than(latest.closest.squared) { latest.closest = next.closest }
   } else {
-    spells.push(part)
+    spells.push(next)
   }
 }
 

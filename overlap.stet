@@ -1,4 +1,4 @@
-// Cuts a delayed track down to the part that could meet another, so a search needn't copy the rest.
+// Delays just the slice of a track that could meet another, so a search needn't copy the rest.
 
 part proofs/overlap
 
@@ -11,7 +11,7 @@ import ./tracks { Track }
 internal fn delayed_beside(track: Track, delay: Duration, other: Track) -> Track {
   proved require track.allows(delay)
   claim every whole: Track {
-    if whole.is_part_of(track, delay, 0, track.samples.size) {
+    if whole.is_slice_of(track, delay, 0, track.samples.size) {
       stays_clear(result, other) == stays_clear(whole, other)
     }
   }
@@ -30,14 +30,14 @@ internal fn delayed_beside(track: Track, delay: Duration, other: Track) -> Track
     :parked => track.samples.size
   }
 
-  part = track.delayed_part(delay, start, end)
+  slice = track.delayed_slice(delay, start, end)
   prove every whole: Track {
-    if whole.is_part_of(track, delay, 0, track.samples.size) {
-      stays_clear(part, other) == stays_clear(whole, other)
+    if whole.is_slice_of(track, delay, 0, track.samples.size) {
+      stays_clear(slice, other) == stays_clear(whole, other)
     }
   } by {
-    cut_changes_nothing(whole, part, start, end, other)
+    slicing_changes_nothing(whole, slice, start, end, other)
   }
 
-  part
+  slice
 }

@@ -21,7 +21,7 @@ test "one sample is kept if none overlaps, since the thing may be parked there" 
   expect kept(track([60, 70])) == [50]
 }
 
-test "nothing is cut where the other thing is parked" {
+test "nothing is left out where the other thing is parked" {
   expect kept(track([35], before: :parked)) == [10, 20, 30, 40]
   expect kept(track([35], after: :parked)) == [30, 40, 50]
 }

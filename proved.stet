@@ -1,6 +1,6 @@
 // Laws about the package that no single call can claim. Its users don't import this file.
 
-import ./blocks { rules_out }
+import ./blocks { is_ruled_out }
 import ./meaning {
   Instant, Place, earliest_tick, first_tick, instant, is_always_close_from, is_always_close_until,
   is_in_contact, is_in_gap, is_known, is_present, is_shared, is_too_close, is_unknown, is_within,
@@ -13,7 +13,7 @@ import ./proofs/arithmetic { is_transitive }
 import ./proofs/parts { follows_track }
 import ./proofs/places { is_same_place, same_distance }
 import ./proofs/reports { being_right_is_mutual, is_right, same_report }
-import ./proofs/waiting { delay_means_delayed }
+import ./proofs/delays { delay_means_delayed }
 import ./timeline { has_span }
 
 // Being clear in the shared time is enough, even for things that are parked for ever: whenever both
@@ -139,8 +139,8 @@ pub proof fn comparing_is_mutual(first: Track, second: Track) {
 // A chart's reasons are just what the other calls would say about the delayed track.
 pub proof fn reasons_agree_with_reports(track: Track, delay: Duration, other: Track) {
   claim if track.delayed(delay) returns moved and compare(moved, other) returns report {
-    rules_out(other, track, delay.micros(), :too_close) == not report.encounters.is_empty()
-      and rules_out(other, track, delay.micros(), :unknown) == not report.unknown.is_empty()
+    is_ruled_out(track, other, delay.micros(), :too_close) == not report.encounters.is_empty()
+      and is_ruled_out(track, other, delay.micros(), :unknown) == not report.unknown.is_empty()
   }
 
   claim if track.delayed(delay) returns moved {

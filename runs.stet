@@ -9,7 +9,7 @@ internal type Delay = Int where -max_delay <= it <= max_delay
 // Both ends are included.
 internal data Run { first: Delay, last: Delay } where first <= last
 
-// Returns the part of the run that's from `first` to `last`, or none if there isn't any.
+// Returns the run's delays from `first` to `last`, or none if there aren't any.
 internal fn Run.within(self, first: Int, last: Int) -> Run? {
   claim (result is none) == (max(@first, first) > min(@last, last))
   claim if result is some(run) {
@@ -44,7 +44,7 @@ internal fn Runs.add(edit self, run: Run) {
   }
 }
 
-// Cuts the set's delays off both ends of a run. Returns none if the set has all of it.
+// Takes the set's delays off both ends of a run. Returns none if the set has all of it.
 internal fn Runs.trim(self, run: Run) -> Run? {
   claim if result is some(rest) {
     run.has(rest.first) and run.has(rest.last) and not @has(rest.first)

@@ -1,4 +1,4 @@
-// Lines up two tracks, by cutting the time that they share at every sample of either one.
+// Lines up two tracks, by dividing the time that they share at every sample of either one.
 
 part proofs/timeline
 
@@ -11,8 +11,7 @@ internal type Tick = Int where -(1 << 60) <= it <= 1 << 60
 // The time between two moments. An end that falls on a sample may itself be known.
 pub data Span { start: Duration, end: Duration }
 
-// A time in which both positions are known, and each thing stays on one leg. It includes its ends,
-// and may be a single instant.
+// A time in which each thing stays on one leg. It includes its ends, and may be a single instant.
 internal data Stretch { start: Tick, end: Tick, first_leg: Size, second_leg: Size }
 
 // Both lists are in order of time, and together they cover all the time that the tracks share.
@@ -51,24 +50,24 @@ internal fn line_up(first: Track, second: Track) -> Timeline {
   }
 }
 
-// Files the next piece of shared time as known or unknown.
-fn Timeline.add(edit self, first: Track, second: Track, piece: Stretch) {
-  proved require piece.is_piece_of(first, second), @is_right_before(first, second, piece.start)
-  claim @is_right_before(first, second, piece.end)
-  claim if piece.start == piece.end { @covers(first, second, instant(piece.end)) }
+// Files the next stretch of shared time as known or unknown.
+fn Timeline.add(edit self, first: Track, second: Track, stretch: Stretch) {
+  proved require stretch.is_unbroken(first, second), @is_right_before(first, second, stretch.start)
+  claim @is_right_before(first, second, stretch.end)
+  claim if stretch.start == stretch.end { @covers(first, second, instant(stretch.end)) }
 
-  proof piece_is_uniform(first, second, piece)
-  Stretch { start, end, first_leg, second_leg } = piece
+  proof stretch_is_uniform(first, second, stretch)
+  Stretch { start, end, first_leg, second_leg } = stretch
   gap = Span { start: start * 1us, end: end * 1us }
   if not first.is_gap(first.leg(first_leg)) and not second.is_gap(second.leg(second_leg)) {
-    @known.push(piece)
+    @known.push(stretch)
   } else if is_known_at(first, first_leg, start) and is_known_at(second, second_leg, start) {
     // A sample is still a known position when a gap follows it.
-    prove Stretch { ..piece, end: start }.fits(first, second)
-    @known.push(Stretch { ..piece, end: start })
+    prove Stretch { ..stretch, end: start }.fits(first, second)
+    @known.push(Stretch { ..stretch, end: start })
     if start < end { @unknown.push(gap) }
   } else if edit @unknown.last() is some(open) {
-    // The gap that this starts in was already open in the previous piece.
+    // The gap that this starts in was already open in the previous stretch.
     prove gap.is_gap(first, second)
     open.end = gap.end
   } else {
@@ -125,9 +124,9 @@ fn is_known_at(track: Track, number: Size, time: Tick) -> Bool {
 
 // The claims above are written in terms of these definitions.
 
-// The stretch is a piece in which both positions are known.
+// The stretch is also a time in which both positions are known.
 internal spec fn Stretch.fits(self, first: Track, second: Track) -> Bool {
-  @is_piece_of(first, second)
+  @is_unbroken(first, second)
     and is_known(first, second, instant(@start))
     and (@start == @end or is_known(first, second, just_after(@start)))
 }
@@ -194,8 +193,8 @@ spec fn Timeline.is_right_before(self, first: Track, second: Track, tick: Int) -
       or @unknown[@unknown.size - 1].end.micros() == tick)
 }
 
-// The piece is shared time, with no sample of either track strictly inside it.
-spec fn Stretch.is_piece_of(self, first: Track, second: Track) -> Bool {
+// The stretch is shared time, with no sample of either track strictly inside it.
+spec fn Stretch.is_unbroken(self, first: Track, second: Track) -> Bool {
   @start <= @end
     and is_shared(first, second, instant(@start))
     and is_shared(first, second, instant(@end))

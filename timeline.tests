@@ -12,7 +12,7 @@ fn unknown_times(first: Track, second: Track) -> List<(Int, Int)> {
   line_up(first, second).unknown.map(span => (span.start.micros(), span.end.micros()))
 }
 
-test "shared time is cut at the samples of both tracks" {
+test "shared time is divided at the samples of both tracks" {
   expect line_up(track([0, 4, 10]), track([2, 4, 7, 12])) == Timeline {
     known: [
       Stretch { start: 2, end: 4, first_leg: 1, second_leg: 1 },
@@ -39,7 +39,7 @@ test "only a gap that's longer than the limit is unknown" {
   expect unknown_times(track([0, 3, 7, 10], 3us), track([0, 10])) == [(3, 7)]
 }
 
-test "a gap is reported once, however the other track cuts it" {
+test "a gap is reported once, however the other track divides it" {
   expect unknown_times(track([0, 9], 3us), track([0, 2, 4, 6, 9])) == [(0, 9)]
   expect unknown_times(track([0, 6, 7, 9], 3us), track([0, 3, 8, 9], 3us)) == [(0, 8)]
 }
@@ -49,7 +49,7 @@ test "a sample between two gaps is known" {
   expect unknown_times(track([0, 5, 10], 1us), track([0, 10])) == [(0, 5), (5, 10)]
 }
 
-test "a gap is cut to the shared time" {
+test "a gap is limited to the shared time" {
   expect unknown_times(track([0, 10], 1us), track([2, 6])) == [(2, 6)]
   expect unknown_times(track([0, 10], 1us), track([3])) == [(3, 3)]
   expect unknown_times(track([0, 10], 1us), track([-5, 0])) == []

@@ -127,7 +127,7 @@ pub fn Track.delayed(self, delay: Duration) -> Track fails TrackError {
   claim terminates
 
   @check_delay(delay)
-  @delayed_part(delay, 0, @samples.size)
+  @delayed_slice(delay, 0, @samples.size)
 }
 
 // Fails if the delay would move a sample out of range, and names the first such sample.
@@ -147,9 +147,9 @@ fn can_delay(sample: Sample, delay: Duration) -> Bool {
 }
 
 // Delays the samples in `start..end`, and leaves out the rest.
-internal fn Track.delayed_part(self, delay: Duration, start: Size, end: Size) -> Track {
+internal fn Track.delayed_slice(self, delay: Duration, start: Size, end: Size) -> Track {
   proved require start < end <= @samples.size, @allows(delay)
-  claim result.is_part_of(self, delay, start, end)
+  claim result.is_slice_of(self, delay, start, end)
 
   samples = @samples[start..end].map(sample => Sample { ..sample, time: sample.time + delay })
   Track { samples, radius: @radius, max_gap: @max_gap, before: @before, after: @after }
@@ -159,7 +159,7 @@ internal spec fn Track.allows(self, delay: Duration) -> Bool {
   every sample in @samples { (sample.time.micros() + delay.micros()).abs() <= 1 << 60 }
 }
 
-internal spec fn Track.is_part_of(
+internal spec fn Track.is_slice_of(
   self,
   whole: Track,
   delay: Duration,

@@ -164,7 +164,7 @@ fn closest(readings: [Reading]) -> Approach? {
 }
 
 // Each sample's own instant, and the time between it and the next, in order.
-fn pieces(a: Track, b: Track) -> List<Span> {
+fn divided_time(a: Track, b: Track) -> List<Span> {
   var times = (a.samples + b.samples).map(sample => sample.time).sorted()
   times.dedup()
 
@@ -195,14 +195,14 @@ pub fn geometric_report(a: Track, b: Track) -> Report {
   reach = a.radius.units + b.radius.units
   var readings = List<Reading>(), near = List<Span>(), unknown = List<Span>()
   var was_unknown = false
-  for piece in pieces(a, b) {
-    offset = offset_during(a, b, piece)
+  for span in divided_time(a, b) {
+    offset = offset_during(a, b, span)
     match offset {
       :absent => {}
-      :unknown => add_span(edit unknown, piece, was_unknown)
+      :unknown => add_span(edit unknown, span, was_unknown)
       :known(segment) => {
-        reading = nearest(segment, piece)
-        if reading.is_within(reach) { add_span(edit near, chord(segment, piece, reach), true) }
+        reading = nearest(segment, span)
+        if reading.is_within(reach) { add_span(edit near, chord(segment, span, reach), true) }
         readings.push(reading)
       }
     }

@@ -111,7 +111,7 @@ pub proof fn late_delays_agree(a: Track, b: Track, delay: Int, other: Int) {
 
 // A delayed track is where the original was that much earlier.
 proof fn delay_moves_times(track: Track, delay: Duration, moved: Track, time: Instant) {
-  require moved.is_part_of(track, delay, 0, track.samples.size)
+  require moved.is_slice_of(track, delay, 0, track.samples.size)
 
   spec earlier = time.minus(delay.micros())
   claim is_present(moved, time) == is_present(track, earlier)
@@ -123,7 +123,7 @@ proof fn delay_moves_times(track: Track, delay: Duration, moved: Track, time: In
 
 // What would happen at a delay is what does happen to the delayed track, in the time they share.
 pub proof fn delay_means_delayed(track: Track, delay: Duration, moved: Track, other: Track) {
-  require moved.is_part_of(track, delay, 0, track.samples.size)
+  require moved.is_slice_of(track, delay, 0, track.samples.size)
 
   spec ticks = delay.micros()
   claim would_be_too_close(track, ticks, other)

@@ -106,8 +106,10 @@ internal fn Separation.minimum(self, start: Tick, end: Tick) -> Minimum {
   claim every time: Instant {
     if start <= time.tick < result.time { not @value(time).is_at_most(result.squared.value()) }
   } by {
-    // At an earlier tick the two are still closing, so it can't tie with the least.
+    // A time when the two are still closing can't tie with the least.
     least_is_least(self, start, end, time)
+
+    // They're closing at every earlier time, since the slope only rises.
     slope_rises(self, time.tick + 1, result.time)
   }
 

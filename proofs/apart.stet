@@ -96,9 +96,11 @@ proof fn height_is_at_most_length(direction: Direction, place: Place) {
   claim height * height <= unit * unit * squared
 
   Direction { x, y, z } = direction
-  scaled_square(x * place.y - y * place.x, 1)
-  scaled_square(y * place.z - z * place.y, 1)
-  scaled_square(z * place.x - x * place.z, 1)
+
+  // No component of the cross product has a negative square.
+  scaled_square(x * place.y - y * place.x, 1)  // This is its z,
+  scaled_square(y * place.z - z * place.y, 1)  // its x,
+  scaled_square(z * place.x - x * place.z, 1)  // and its y.
 
   // That gives the inequality for the direction's own length, which is at most `unit`.
   prove height * height <= (x * x + y * y + z * z) * squared

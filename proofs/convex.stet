@@ -283,6 +283,7 @@ pub proof fn lower_line_reaches(
   require before.is_at_most(higher), lower.is_at_most(now)
   claim line_reaches(higher, lower, steps, more, reach)
 
+  // `line_reaches` compares two scaled excesses. The lesser can only fall, and the greater rise.
   is_transitive(
     scaled_excess(lower, steps + more, reach),
     scaled_excess(now, steps + more, reach),

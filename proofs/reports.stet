@@ -148,6 +148,7 @@ proof fn same_gaps(first: Track, second: Track, ours: [Span], theirs: [Span]) {
   require are_right_gaps(first, second, ours), are_right_gaps(first, second, theirs)
   claim ours == theirs
 
+  // Each of our spans is one of theirs.
   prove every i in 0..ours.size { theirs.has(ours[i]) } by {
     has_gap(first, second, ours, theirs, i)
   }

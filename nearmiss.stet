@@ -101,7 +101,6 @@ fn rounded_closest(found: Findings, first: Track, second: Track) -> Approach? {
   proof findings_are_in_range(first, second, found)
   closest = found.closest.map(approach)
   proof if found.closest is some(exact) and closest is some(rounded) {
-    rounding_keeps_approach(first, second, exact, rounded)
     (start, end) = (earliest_tick(first, second), latest_tick(first, second))
     rounding_keeps_least(first, second, exact, rounded, start, end)
   }

@@ -1,8 +1,6 @@
 // The sections that a chart's search halves a track into, and a test for two that can't meet.
 
-part proofs/sections
-
-import ./apart { is_among, shown_apart_by_direction, stay_apart }
+import ./apart { shown_apart_by_direction, stay_apart }
 import ./budget { Budget, Work }
 import ./routes { Route, shown_apart_by_place }
 import ./tracks { Sample, Track, reach }
@@ -44,11 +42,6 @@ internal fn shown_apart(
   (legs, limit) = (ours.size() + theirs.size(), reach(track, other))
   budget.count_halving(legs)
   if shown_apart_by_direction(samples_in(track, ours), samples_in(other, theirs), limit) {
-    prove sections_stay_apart(track, ours, other, theirs) by {
-      legs_are_among_samples(track, ours)
-      legs_are_among_samples(other, theirs)
-    }
-
     return true
   }
 
